@@ -1,0 +1,15 @@
+# Notes
+
+## Open questions about the spec
+- **Is a stored zero an entry?** The spec says that converting neither drops nor invents an entry, and a dense level has slots that nobody filled. So here a zero is an entry like any other, and an empty slot isn't one, even if duplicates or a sum cancel out.
+- **Which size model?** The spec asks for a stated one, and doesn't state it. README.md does.
+- **Does the axis order have to be the best one?** The spec only promises the best level types for a given order. Every order is compared for a few axes, and just some orders for more.
+
+## Rules that must always hold
+1. Every layout gives the same value at every coordinate.
+2. Converting between layouts neither drops nor invents an entry.
+3. Duplicate coordinates are combined in the order that I supplied them.
+4. For a given axis order, no other level types take less space than the chosen ones, under the stated size model.
+5. The sizes in an explanation are those of the layouts that it names, and the pick is the smallest of them.
+6. Slicing, combining and summing give what they would on the full table, without ever building it.
+7. A coordinate that's outside the array, or a sum that doesn't fit, is refused and never gives me a wrong number.
