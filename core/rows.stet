@@ -1,0 +1,75 @@
+// Entries as a flat list of rows, which is the form that they have on their way into a layout and
+// out of one.
+
+// There's a column of indexes for each axis. Row `r` has the value `values[r]`.
+pub data Rows<T: Plain> { columns: List<List<Int>>, values: List<T> }
+
+pub fn Rows.new(rank: Size) -> Rows<T> {
+  Rows { columns: List.filled(rank, List<Int>()), values: [] }
+}
+
+pub fn Rows.push(edit self, at: [Int], value: T) {
+  require at.size == @columns.size
+
+  for axis, index in at { @columns[axis].push(index) }
+  @values.push(value)
+}
+
+pub fn Rows.coordinate(self, row: Int) -> List<Int> { @columns.map(column => column[row]) }
+
+// Returns these rows, in this order.
+pub fn Rows.select(self, chosen: [Int]) -> Rows<T> {
+  Rows {
+    columns: @columns.map(column => chosen.map(row => column[row])),
+    values: chosen.map(row => @values[row]),
+  }
+}
+
+// Returns one row for each coordinate, in order of coordinates. The values at one coordinate are
+// merged from the first to the last, as in merge(merge(first, second), third).
+pub fn Rows.merged<T: Plain, E>(self, merge: fn(T, T) -> T fails E) -> Rows<T> fails E {
+  sorted = @sorted(every_axis(@columns.size))
+  var firsts = List<Int>(), values = List<T>()
+  for row, value in sorted.values {
+    if row > 0 and sorted.columns.all(column => column[row] == column[row - 1]) {
+      values[values.size - 1] = merge(values[values.size - 1], value)
+    } else {
+      firsts.push(row)
+      values.push(value)
+    }
+  }
+
+  Rows { columns: sorted.columns.map(column => firsts.map(row => column[row])), values }
+}
+
+// Returns the rows sorted by these axes, with the first as the most significant. Rows that tie stay
+// in order.
+pub fn Rows.sorted(self, order: [Int]) -> Rows<T> {
+  @select(sorted_rows(@columns, order, @values.size))
+}
+
+pub fn every_axis(rank: Size) -> List<Int> { List.filled_by(rank, axis => axis) }
+
+type Keyed { key: Int, row: Int }
+
+// This is a radix sort from the last axis to the first. Each pass takes as many axes as fit in one
+// key, which is usually all of them.
+fn sorted_rows(columns: [List<Int>], order: [Int], count: Size) -> List<Int> {
+  var items = List.filled_by(count, row => Keyed { key: 0, row }), bits_used = 0
+  for axis in reverse order {
+    column = columns[axis]
+    bits = u64(column.max() else 0).bit_width()
+    if bits == 0 { continue }
+    if bits_used + bits > 63 {
+      items.sort_by_int(item => item.key)
+      for edit item in items { item.key = 0 }
+      bits_used = 0
+    }
+
+    for edit item in items { item.key |= column[item.row] << bits_used }
+    bits_used += bits
+  }
+
+  items.sort_by_int(item => item.key)
+  items.map(item => item.row)
+}
