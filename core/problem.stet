@@ -1,0 +1,19 @@
+// Why a call was refused. Each Text is the name of an axis.
+pub type Problem =
+  | negative_size(Text)
+  | repeated_axis(Text)
+  | wrong_index_count(Int)
+  | out_of_range(Text, Int)
+  | overflow
+
+pub Problem is Shown {
+  fn text(self) -> Text {
+    match self {
+      :negative_size(axis) => "the axis {axis} has a negative size"
+      :repeated_axis(axis) => "the axis {axis} is named twice"
+      :wrong_index_count(given) => "a coordinate needs one index for each axis, but has {given}"
+      :out_of_range(axis, index) => "{index} is outside the axis {axis}"
+      :overflow => "a sum is too large for the type of the values"
+    }
+  }
+}

@@ -1,0 +1,31 @@
+import ./problem { Problem }
+import ./sizes { ValueBytes }
+
+// What an array can hold.
+pub trait Value: Plain {
+  // What the size model charges for one value.
+  const stored_bytes: ValueBytes
+  const zero: Self
+
+  // Returns the sum, or none if it doesn't fit.
+  plus(self, other: Self) -> Self?
+}
+
+pub Int is Value {
+  stored_bytes = 8
+  zero = 0
+  fn plus(self, other: Int) -> Int? { @checked_add(other) }
+}
+
+pub F64 is Value {
+  stored_bytes = 8
+  zero = 0.0
+
+  // An infinity or a NaN that was supplied is passed on, but finite values never make one.
+  fn plus(self, other: F64) -> F64? {
+    sum = self + other
+    if @is_finite() and other.is_finite() and not sum.is_finite() { none } else { sum }
+  }
+}
+
+pub fn add<T: Value>(a: T, b: T) -> T fails Problem { a.plus(b) else fail :overflow }

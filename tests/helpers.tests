@@ -1,0 +1,51 @@
+// Small arrays for the tests, and a plain model of them that calls nothing in the package.
+
+import ../levels { Axis, Builder, Entry, SparseArray, Value }
+
+// The cube's axes have different sizes, so that a mix-up shows, and few indexes, so that generated
+// entries collide.
+pub type X = Int where 0 <= it < 2
+pub type Y = Int where 0 <= it < 3
+pub type Z = Int where 0 <= it < 5
+pub data Cell { x: X, y: Y, z: Z, value: i8 }
+
+pub const cube: List<Axis> = [axis("x", 2), axis("y", 3), axis("z", 5)]
+
+pub fn axis(name: Str, size: Int) -> Axis { Axis { name, size } }
+
+pub fn builder_of<T: Value>(axes: [Axis], entries: [(List<Int>, T)]) -> Builder<T> {
+  var builder = Builder<T>.new(copy axes)
+  for (at, value) in entries { builder.add(at, value) }
+  builder
+}
+
+pub fn array_of<T: Value>(axes: [Axis], entries: [(List<Int>, T)]) -> SparseArray<T> {
+  builder_of(axes, entries).build()
+}
+
+pub fn pairs_of(cells: [Cell]) -> List<(List<Int>, Int)> {
+  cells.map(cell => ([Int(cell.x), cell.y, cell.z].list(), Int(cell.value)))
+}
+
+pub type Model = Map<List<Int>, Int>
+
+pub fn model_of(entries: [(List<Int>, Int)]) -> Model {
+  var model = Model()
+  for (at, value) in entries { model.get_or_insert(at, 0) += value }
+  model
+}
+
+// Checks the array's list of entries, and its value at every coordinate.
+pub fn expect_holds(array: SparseArray<Int>, model: Model) {
+  expect array.entries() == model.keys().sorted().map(at => Entry { at, value: model[at] })
+  for at in every_coordinate(array.axes) { expect array.get(at) == model.get(at) }
+}
+
+pub fn every_coordinate(axes: [Axis]) -> List<List<Int>> {
+  var found: List<List<Int>> = [[]]
+  for each in axes {
+    found = found.flat_map(start => List.filled_by(each.size, i => start + [i]))
+  }
+
+  found
+}
