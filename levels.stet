@@ -10,16 +10,22 @@
 pub module
 
 import ./core/axes as axis_list
+import ./core/layout as layouts
 import ./core/prefixes { Counter }
 import ./core/problem
 import ./core/rows { Rows }
 import ./core/search
+import ./core/sizes
 import ./core/store { Store }
 import ./core/value as values
 
 pub type Axis = axis_list.Axis
+pub type LevelType = layouts.LevelType
 pub type Problem = problem.Problem
 pub trait Value = values.Value
+
+// No list can have more items than this, so it's the default for `max_bytes`.
+const largest_list = 1 << 48
 
 // A coordinate has an index for each axis, in the order that the axes were declared.
 pub data Entry<T: Value> { at: List<Int>, value: T }
@@ -50,11 +56,26 @@ pub fn Builder.build_by<T: Value, E>(self, merge: fn(T, T) -> T fails E) -> Spar
 pub type SparseArray<T: Value> { pub readonly axes: List<Axis>, store: Store<T> }
 
 // Stores rows that all have different coordinates, in the smallest of the candidate layouts.
-fn arrange<T: Value>(take axes: List<Axis>, given: Rows<T>) -> SparseArray<T> {
-  axis_sizes = axis_list.sizes_of(axes)
+fn arrange<T: Value>(axes: [Axis], given: Rows<T>) -> SparseArray<T> {
+  best = candidates_for(axes, given)[0]
+  pack(axes, given, best.order, best.kinds)
+}
+
+fn candidates_for<T: Value>(axes: [Axis], given: Rows<T>) -> List<search.Candidate> {
   var counter = Counter.new(given.columns, given.values.size)
-  best = search.candidates(edit counter, axis_sizes, T.stored_bytes)[0]
-  SparseArray { axes, store: Store.pack(given, axis_sizes, best.order, best.kinds, T.zero) }
+  search.candidates(edit counter, axis_list.sizes_of(axes), T.stored_bytes)
+}
+
+fn pack<T: Value>(
+  axes: [Axis],
+  given: Rows<T>,
+  order: [Int],
+  kinds: [sizes.Kind],
+) -> SparseArray<T> {
+  SparseArray {
+    axes: copy axes,
+    store: Store.pack(given, axis_list.sizes_of(axes), order, kinds, T.zero),
+  }
 }
 
 // Returns the value at a coordinate, or none if there's no entry there.
@@ -62,6 +83,8 @@ pub fn SparseArray.get(self, at: [Int]) -> T? fails Problem {
   axis_list.check_coordinate(@axes, at)
   @store.get(at)
 }
+
+pub fn SparseArray.entry_count(self) -> Size { @store.entry_count() }
 
 // Returns the entries in order of their coordinates, whatever the layout is.
 pub fn SparseArray.entries(self) -> List<Entry<T>> {
@@ -72,3 +95,50 @@ pub fn SparseArray.entries(self) -> List<Entry<T>> {
 }
 
 fn SparseArray.sorted_rows(self) -> Rows<T> { @store.unpack().sorted(rows.every_axis(@axes.size)) }
+
+// Returns the levels, outermost first.
+pub fn SparseArray.layout(self) -> List<LevelType> {
+  @store.levels.map(level => layouts.level_type(@axes[level.axis], level.kind()))
+}
+
+// Returns the array's size under the size model, which README.md states.
+pub fn SparseArray.bytes(self) -> Int { @store.bytes(T.stored_bytes) }
+
+// Returns what the array's size would be in another layout, or none if that doesn't fit in an Int.
+pub fn SparseArray.bytes_in(self, layout: [LevelType]) -> Int? fails Problem {
+  order = axis_list.order_of(@axes, layouts.names_of(layout))
+  sizes.layout_bytes(
+    counts_in(@axes, @store.unpack(), order),
+    layouts.kinds_of(layout),
+    T.stored_bytes,
+  )
+}
+
+// Returns the same entries in exactly this layout. Dense levels can make a small array enormous, so
+// the size is checked before any of them is built.
+pub fn SparseArray.convert(
+  self,
+  layout: [LevelType],
+  max_bytes: Int = largest_list,
+) -> SparseArray<T> fails Problem {
+  order = axis_list.order_of(@axes, layouts.names_of(layout))
+  kinds = layouts.kinds_of(layout)
+  given = @store.unpack()
+  bytes =
+    sizes.layout_bytes(counts_in(@axes, given, order), kinds, T.stored_bytes) else fail :too_large
+  if bytes > max_bytes { fail :too_large }
+  pack(@axes, given, order, kinds)
+}
+
+// Returns the same entries with the levels in this order, outermost first, and of the types that
+// take the least space. Coordinates are still written in the order that the axes were declared.
+pub fn SparseArray.reorder(self, names: [Text]) -> SparseArray<T> fails Problem {
+  order = axis_list.order_of(@axes, names)
+  given = @store.unpack()
+  pack(@axes, given, order, sizes.best_kinds(counts_in(@axes, given, order), T.stored_bytes))
+}
+
+fn counts_in<T: Value>(axes: [Axis], given: Rows<T>, order: [Int]) -> List<sizes.Counts> {
+  var counter = Counter.new(given.columns, given.values.size)
+  search.counts_for(edit counter, axis_list.sizes_of(axes), order)
+}

@@ -23,3 +23,30 @@ pub fn Axis.check_index(self, index: Int) fails Problem {
 }
 
 pub fn sizes_of(axes: [Axis]) -> List<Int> { axes.map(axis => axis.size) }
+
+// Returns an axis's number, which is its place in a coordinate.
+pub fn number_of(axes: [Axis], name: Str) -> Int fails Problem {
+  axes.find_where(axis => axis.name == name) else fail :unknown_axis(name)
+}
+
+// Returns the numbers of some different axes.
+pub fn numbers_of(axes: [Axis], names: [Text]) -> List<Int> fails Problem {
+  var numbers = List<Int>()
+  for name in names {
+    number = number_of(axes, name)
+    if numbers.has(number) { fail :repeated_axis(name) }
+    numbers.push(number)
+  }
+
+  numbers
+}
+
+// The same, for names that have to include every axis.
+pub fn order_of(axes: [Axis], names: [Text]) -> List<Int> fails Problem {
+  order = numbers_of(axes, names)
+  for number, axis in axes {
+    if not order.has(number) { fail :missing_axis(axis.name) }
+  }
+
+  order
+}

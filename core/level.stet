@@ -58,6 +58,14 @@ pub fn Level.kind(self) -> Kind {
   }
 }
 
+pub fn Level.bytes(self) -> Int {
+  match @form {
+    :dense(_) => 0
+    :compressed(lists) =>
+      lists.offsets.size * sizes.offset_bytes + lists.indexes.size * sizes.index_bytes
+  }
+}
+
 // Returns the slot for an index under a parent, if the level has one.
 pub fn Level.child(self, parent: Int, index: Int) -> Int? {
   match @form {

@@ -2,18 +2,24 @@
 pub type Problem =
   | negative_size(Text)
   | repeated_axis(Text)
+  | unknown_axis(Text)
+  | missing_axis(Text)
   | wrong_index_count(Int)
   | out_of_range(Text, Int)
   | overflow
+  | too_large
 
 pub Problem is Shown {
   fn text(self) -> Text {
     match self {
       :negative_size(axis) => "the axis {axis} has a negative size"
       :repeated_axis(axis) => "the axis {axis} is named twice"
+      :unknown_axis(axis) => "there's no axis named {axis}"
+      :missing_axis(axis) => "the axis {axis} was left out"
       :wrong_index_count(given) => "a coordinate needs one index for each axis, but has {given}"
       :out_of_range(axis, index) => "{index} is outside the axis {axis}"
       :overflow => "a sum is too large for the type of the values"
+      :too_large => "the layout would take more than max_bytes"
     }
   }
 }

@@ -6,8 +6,8 @@
 //   and an offset for each slot above it, plus one.
 // Each slot of the last level holds a value, and a bit that says whether it's an entry.
 
-const offset_bytes = 8
-const index_bytes = 8
+pub const offset_bytes = 8
+pub const index_bytes = 8
 
 pub type Kind = dense | compressed
 
@@ -101,7 +101,7 @@ fn compressed_bytes(slots_above: Int, in_use: Size) -> Int? {
 }
 
 // The bits are stored in 8-byte words.
-fn leaf_bytes(slots: Int, value_bytes: ValueBytes) -> Int? {
+pub fn leaf_bytes(slots: Int, value_bytes: ValueBytes) -> Int? {
   (try slots.checked_mul(value_bytes)).checked_add(slots.ceil_div(64) * 8)
 }
 

@@ -3,7 +3,7 @@
 import bitset { BitSet }
 import ./level { Level }
 import ./rows { Rows }
-import ./sizes { Kind }
+import ./sizes { Kind, ValueBytes }
 
 // The levels run from the outermost to the innermost, with one for each axis. `values` has an item
 // for each slot of the last one, and `filled` says which of those are entries.
@@ -36,6 +36,14 @@ pub fn Store.pack(
   }
 
   Store { levels, values, filled }
+}
+
+pub fn Store.entry_count(self) -> Size { @filled.count() }
+
+// Measures the lists that are stored, at the size model's prices.
+pub fn Store.bytes(self, value_bytes: ValueBytes) -> Int {
+  leaves = sizes.leaf_bytes(@values.size, value_bytes) else panic("the values are in memory")
+  @levels.sum(each => each.bytes()) + leaves
 }
 
 // Returns the entry at a coordinate, which has an index for each axis.

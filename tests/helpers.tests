@@ -1,6 +1,6 @@
 // Small arrays for the tests, and a plain model of them that calls nothing in the package.
 
-import ../levels { Axis, Builder, Entry, SparseArray, Value }
+import ../levels { Axis, Builder, Entry, LevelType, SparseArray, Value }
 
 // The cube's axes have different sizes, so that a mix-up shows, and few indexes, so that generated
 // entries collide.
@@ -38,6 +38,7 @@ pub fn model_of(entries: [(List<Int>, Int)]) -> Model {
 // Checks the array's list of entries, and its value at every coordinate.
 pub fn expect_holds(array: SparseArray<Int>, model: Model) {
   expect array.entries() == model.keys().sorted().map(at => Entry { at, value: model[at] })
+  expect array.entry_count() == model.size
   for at in every_coordinate(array.axes) { expect array.get(at) == model.get(at) }
 }
 
@@ -48,4 +49,31 @@ pub fn every_coordinate(axes: [Axis]) -> List<List<Int>> {
   }
 
   found
+}
+
+pub const cube_orders: List<List<Text>> = [
+  ["x", "y", "z"],
+  ["x", "z", "y"],
+  ["y", "x", "z"],
+  ["y", "z", "x"],
+  ["z", "x", "y"],
+  ["z", "y", "x"],
+]
+
+// Returns every choice of level types for an order.
+pub fn layouts_for(order: [Text]) -> List<List<LevelType>> {
+  var found: List<List<LevelType>> = [[]]
+  for name in order {
+    found = found.flat_map(start => [start + [:dense(name)], start + [:compressed(name)]])
+  }
+
+  found
+}
+
+pub const cube_layouts = cube_orders.flat_map(order => layouts_for(order))
+
+pub type LayoutNumber = Int where 0 <= it < 48
+
+pub fn cube_in(layout: LayoutNumber, cells: [Cell]) -> SparseArray<Int> {
+  array_of(cube, pairs_of(cells)).convert(cube_layouts[layout])
 }
