@@ -10,6 +10,7 @@
 pub module
 
 import ./core/axes as axis_list
+import ./core/explanation
 import ./core/layout as layouts
 import ./core/prefixes { Counter }
 import ./core/problem
@@ -29,6 +30,9 @@ const largest_list = 1 << 48
 
 // A coordinate has an index for each axis, in the order that the axes were declared.
 pub data Entry<T: Value> { at: List<Int>, value: T }
+
+// An axis order with its best level types, and the size that they give.
+pub data Candidate { layout: List<LevelType>, bytes: Int }
 
 // Collects entries in any order, and then builds an array from them.
 pub type Builder<T: Value> { axes: List<Axis>, rows: Rows<T> }
@@ -112,6 +116,23 @@ pub fn SparseArray.bytes_in(self, layout: [LevelType]) -> Int? fails Problem {
     layouts.kinds_of(layout),
     T.stored_bytes,
   )
+}
+
+// Measures the layouts that are considered for these entries, and returns them smallest first. The
+// first is the one that an array gets when it's built.
+pub fn SparseArray.candidates(self) -> List<Candidate> {
+  candidates_for(@axes, @store.unpack()).map(each => {
+    Candidate { layout: layouts.layout_of(@axes, each.order, each.kinds), bytes: each.bytes }
+  })
+}
+
+// Says which of the candidates is the pick, and why, in lines for a person to read.
+pub fn SparseArray.explain(self) -> Text {
+  found = candidates_for(@axes, @store.unpack())
+  text = explanation.explain(@axes, found, T.stored_bytes)
+  if @layout() == layouts.layout_of(@axes, found[0].order, found[0].kinds) { return text }
+  "This array was converted to {layouts.text_of(@layout())}, and takes {@bytes().with_commas()} bytes.\n"
+    + text
 }
 
 // Returns the same entries in exactly this layout. Dense levels can make a small array enormous, so

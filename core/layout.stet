@@ -25,3 +25,16 @@ pub fn kinds_of(layout: [LevelType]) -> List<Kind> {
     :compressed(_) => Kind.compressed
   })
 }
+
+pub fn layout_of(axes: [Axis], order: [Int], kinds: [Kind]) -> List<LevelType> {
+  List.filled_by(order.size, depth => level_type(axes[order[depth]], kinds[depth]))
+}
+
+pub fn text_of(layout: [LevelType]) -> Text {
+  words = layout.map(level => match level {
+    :dense(name) => "dense {name}"
+    :compressed(name) => "compressed {name}"
+  })
+
+  words.join(", ")
+}

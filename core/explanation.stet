@@ -1,0 +1,69 @@
+// Puts the choice of a layout into words.
+
+import unicode
+import ./axes { Axis }
+import ./layout
+import ./search { Candidate }
+import ./sizes { Kind, ValueBytes }
+
+const candidates_shown = 5
+
+// The candidates are in order of size, so the first is the pick.
+pub fn explain(axes: [Axis], candidates: [Candidate], value_bytes: ValueBytes) -> Text {
+  pick = candidates[0]
+  compared = if axes.size <= search.most_axes_for_every_order {
+    "Every axis order was"
+  } else {
+    "With so many axes, only some orders were"
+  }
+
+  all_dense = sizes.layout_bytes(pick.counts, List.filled(axes.size, Kind.dense), value_bytes)
+  all_compressed =
+    sizes.layout_bytes(pick.counts, List.filled(axes.size, Kind.compressed), value_bytes)
+  lines: List<Text> = [
+    "The pick takes {pick.bytes.with_commas()} bytes. No other level types are smaller in its order:",
+    level_table(axes, pick, value_bytes),
+    "Bytes with every level dense: {size_text(all_dense)}",
+    "Bytes with every level compressed: {size_text(all_compressed)}",
+    "",
+    "{compared} compared, each with its best level types:",
+    candidate_table(axes, candidates),
+  ]
+  lines.join("\n")
+}
+
+// Shows for each level what the whole layout would take if that level alone had the other type.
+fn level_table(axes: [Axis], pick: Candidate, value_bytes: ValueBytes) -> Text {
+  var rows: List<List<Text>> = [
+    ["axis", "size", "prefixes in use", "type", "bytes with the other type"],
+  ]
+  for depth, kind in pick.kinds {
+    axis = axes[pick.order[depth]]
+    var switched = copy pick.kinds
+    switched[depth] = if kind == :dense { :compressed } else { :dense }
+    rows.push([
+      axis.name,
+      axis.size.with_commas(),
+      pick.counts[depth].in_use.with_commas(),
+      kind.name,
+      size_text(sizes.layout_bytes(pick.counts, switched, value_bytes)),
+    ])
+  }
+
+  unicode.format_table(rows, [:left, :right, :right, :left, :right])
+}
+
+// Shows the smallest few candidates, and the largest.
+fn candidate_table(axes: [Axis], candidates: [Candidate]) -> Text {
+  var rows: List<List<Text>> = [["place", "bytes", "levels"]]
+  for place, candidate in candidates {
+    if place < candidates_shown or place == candidates.size - 1 {
+      levels = layout.text_of(layout.layout_of(axes, candidate.order, candidate.kinds))
+      rows.push(["{place + 1}", candidate.bytes.with_commas(), levels])
+    }
+  }
+
+  unicode.format_table(rows, [:right, :right, :left])
+}
+
+fn size_text(bytes: Int?) -> Text { bytes?.with_commas() else "2^63 or more" }
