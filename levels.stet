@@ -163,3 +163,23 @@ fn counts_in<T: Value>(axes: [Axis], given: Rows<T>, order: [Int]) -> List<sizes
   var counter = Counter.new(given.columns, given.values.size)
   search.counts_for(edit counter, axis_list.sizes_of(axes), order)
 }
+
+// Returns the part with the indexes `from..to` on one axis. They're renumbered to start at 0.
+pub fn SparseArray.slice(self, name: Str, from: Int, to: Int) -> SparseArray<T> fails Problem {
+  number = axis_list.number_of(@axes, name)
+  if not (0 <= from <= to <= @axes[number].size) { fail :bad_slice(name, from, to) }
+  var kept = @store.unpack_between(number, from, to), axes = copy @axes
+  for edit index in kept.columns[number] { index -= from }
+  axes[number].size = to - from
+  arrange(axes, kept)
+}
+
+// Returns the part with one index on an axis. The result doesn't have that axis.
+pub fn SparseArray.slice_at(self, name: Str, index: Int) -> SparseArray<T> fails Problem {
+  number = axis_list.number_of(@axes, name)
+  @axes[number].check_index(index)
+  var kept = @store.unpack_between(number, index, index + 1), axes = copy @axes
+  _ = kept.columns.remove(number)
+  _ = axes.remove(number)
+  arrange(axes, kept)
+}

@@ -84,6 +84,31 @@ fn Lists.first_from(self, parent: Int, index: Int) -> Int {
   start + @indexes[start..@offsets[parent + 1]].partition_point(each => each < index)
 }
 
+// The slots `start..end`.
+pub data Span { start: Int, end: Int }
+
+// Returns a parent's slots whose indexes are in `from..to`, which has to be within the axis.
+pub fn Level.children_between(self, parent: Int, from: Int, to: Int) -> Span {
+  match @form {
+    :dense(width) => Span { start: parent * width + from, end: parent * width + to }
+    :compressed(lists) => Span {
+      start: lists.first_from(parent, from),
+      end: lists.first_from(parent, to),
+    }
+  }
+}
+
+// Returns all the slots under some parents.
+pub fn Level.children_of(self, parents: Span) -> Span {
+  match @form {
+    :dense(width) => Span { start: parents.start * width, end: parents.end * width }
+    :compressed(lists) => Span {
+      start: lists.offsets[parents.start],
+      end: lists.offsets[parents.end],
+    }
+  }
+}
+
 // Returns each slot's index.
 pub fn Level.indexes_of(self, slots: [Int]) -> List<Int> {
   match @form {

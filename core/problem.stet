@@ -6,6 +6,7 @@ pub type Problem =
   | missing_axis(Text)
   | wrong_index_count(Int)
   | out_of_range(Text, Int)
+  | bad_slice(Text, Int, Int)
   | overflow
   | too_large
 
@@ -18,6 +19,7 @@ pub Problem is Shown {
       :missing_axis(axis) => "the axis {axis} was left out"
       :wrong_index_count(given) => "a coordinate needs one index for each axis, but has {given}"
       :out_of_range(axis, index) => "{index} is outside the axis {axis}"
+      :bad_slice(axis, from, to) => "{from}..{to} isn't a range within the axis {axis}"
       :overflow => "a sum is too large for the type of the values"
       :too_large => "the layout would take more than max_bytes"
     }

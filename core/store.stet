@@ -56,6 +56,21 @@ pub fn Store.get(self, at: [Int]) -> T? {
 // Returns all the entries, in the order that they're stored.
 pub fn Store.unpack(self) -> Rows<T> { @rows_in(@filled.list()) }
 
+// Returns the entries whose index on an axis is in `from..to`, which has to be within the axis. It
+// looks at each slot above that axis's level, but at nothing below it that's outside the range.
+pub fn Store.unpack_between(self, axis: Int, from: Int, to: Int) -> Rows<T> {
+  depth = @levels.find_where(each => each.axis == axis) else panic("each axis has a level")
+  parent_count = if depth == 0 { 1 } else { @levels[depth - 1].slot_count }
+  var leaves = List<Int>()
+  for parent in 0..parent_count {
+    var span = @levels[depth].children_between(parent, from, to)
+    for lower in @levels[depth + 1..] { span = lower.children_of(span) }
+    @filled.each_in(span.start, span.end, slot => leaves.push(slot))
+  }
+
+  @rows_in(leaves)
+}
+
 // Returns the entries in these slots of the last level, by climbing from them to the root.
 fn Store.rows_in(self, leaves: [Int]) -> Rows<T> {
   var columns = List.filled(@levels.size, List<Int>()), slots = copy leaves
