@@ -183,3 +183,18 @@ pub fn SparseArray.slice_at(self, name: Str, index: Int) -> SparseArray<T> fails
   _ = axes.remove(number)
   arrange(axes, kept)
 }
+
+// Adds up the values along some axes, which the result doesn't have. Values are added in order of
+// their coordinates, so that rounding and overflow don't depend on the layout.
+pub fn SparseArray.sum_over(self, names: [Text]) -> SparseArray<T> fails Problem {
+  summed = axis_list.numbers_of(@axes, names)
+  kept = rows.every_axis(@axes.size).filter(number => not summed.has(number))
+  arrange(kept.map(number => @axes[number]), @sorted_rows().with_axes(kept).merged(values.add))
+}
+
+// Adds up all the values, in order of their coordinates.
+pub fn SparseArray.total(self) -> T fails Problem {
+  var total = T.zero
+  for value in @sorted_rows().values { total = values.add(total, value) }
+  total
+}

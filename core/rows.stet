@@ -25,6 +25,11 @@ pub fn Rows.select(self, chosen: [Int]) -> Rows<T> {
   }
 }
 
+// Returns the same rows with just these axes, in this order.
+pub fn Rows.with_axes(take self, axes: [Int]) -> Rows<T> {
+  Rows { columns: axes.map(axis => @columns[axis]), values: @values }
+}
+
 // Returns one row for each coordinate, in order of coordinates. The values at one coordinate are
 // merged from the first to the last, as in merge(merge(first, second), third).
 pub fn Rows.merged<T: Plain, E>(self, merge: fn(T, T) -> T fails E) -> Rows<T> fails E {

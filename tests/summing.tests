@@ -1,0 +1,51 @@
+import ./helpers {
+  Cell, LayoutNumber, array_of, axis, cube, cube_in, cube_layouts, expect_holds, model_of, pairs_of,
+}
+
+test "summing any layout over any axes gives the model's sums" (
+  cells: List<Cell>,
+  layout: LayoutNumber,
+) {
+  array = cube_in(layout, cells)
+  for bits in 0..8 {
+    kept = [0, 1, 2].filter(number => (bits >> number) & 1 == 1)
+    names = [2, 0, 1].filter(number => not kept.has(number)).map(number => cube[number].name)
+    sums = array.sum_over(names)
+    expect sums.axes == kept.map(number => cube[number])
+    expect_holds(
+      sums,
+      model_of(pairs_of(cells).map(((at, value)) => (kept.map(n => at[n]), value))),
+    )
+  }
+
+  expect array.total() == cells.sum(cell => Int(cell.value))
+}
+
+test "rounding doesn't depend on the layout" {
+  // In order of coordinates, the 1 is lost. With y outermost, it would be added last and kept.
+  array = array_of(cube, [([1, 0, 0], -1e16), ([0, 0, 0], 1e16), ([0, 1, 0], 1.0)])
+    .convert(cube_layouts[each(0..48)])
+  expect array.sum_over(["y", "x"]).get([0]) == 0.0
+  expect array.total() == 0.0
+}
+
+test "a sum that doesn't fit is refused in every layout" {
+  array = array_of(cube, [([0, 0, 0], Int.max_value()), ([0, 1, 0], 1), ([1, 0, 0], -1)])
+    .convert(cube_layouts[each(0..48)])
+  expect array.sum_over(["x"]).get([0, 0]) == Int.max_value() - 1
+  expect array.sum_over(["x", "y"]) fails :overflow
+  expect array.total() fails :overflow
+}
+
+test "an enormous array is summed without being expanded" {
+  huge = 1 << 62
+  array =
+    array_of([axis("a", huge), axis("b", huge)], [([0, huge - 1], 1), ([huge - 1, huge - 1], 2)])
+  expect array.sum_over(["a"]).get([huge - 1]) == 3
+}
+
+test "the axes to sum over have to exist, and be different" {
+  array = array_of(cube, [([0, 0, 0], 1)])
+  expect array.sum_over(["w"]) fails :unknown_axis("w")
+  expect array.sum_over(["x", "x"]) fails :repeated_axis("x")
+}
