@@ -198,3 +198,23 @@ pub fn SparseArray.total(self) -> T fails Problem {
   for value in @sorted_rows().values { total = values.add(total, value) }
   total
 }
+
+// Combines two arrays that have the same axes, which are matched by name. `decide` is given both
+// arrays' values at each coordinate where either has an entry, in order of coordinates. It returns
+// the result's value there, or none for no entry.
+pub fn SparseArray.combine<T: Value, Other: Value, Out: Value, E>(
+  self,
+  other: SparseArray<Other>,
+  decide: fn(T?, Other?) -> Out? fails E,
+) -> SparseArray<Out> fails Problem | E {
+  order = axis_list.match_up(@axes, other.axes)
+  theirs = other.store.unpack().sorted(order).with_axes(order)
+  arrange(@axes, rows.combine(@sorted_rows(), theirs, decide))
+}
+
+// Adds two arrays that have the same axes. The result has an entry wherever either of them does.
+pub fn SparseArray.plus(self, other: SparseArray<T>) -> SparseArray<T> fails Problem {
+  @combine(other, (ours, theirs) => {
+    some(values.add(ours else return theirs, theirs else return ours))
+  })
+}

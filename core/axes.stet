@@ -50,3 +50,13 @@ pub fn order_of(axes: [Axis], names: [Text]) -> List<Int> fails Problem {
 
   order
 }
+
+// Returns where each of `ours` is among `theirs`, which have to be the same axes in some order.
+pub fn match_up(ours: [Axis], theirs: [Axis]) -> List<Int> fails Problem {
+  order = order_of(theirs, ours.map(axis => axis.name))
+  for number, axis in ours {
+    if theirs[order[number]].size != axis.size { fail :different_size(axis.name) }
+  }
+
+  order
+}

@@ -4,6 +4,7 @@ pub type Problem =
   | repeated_axis(Text)
   | unknown_axis(Text)
   | missing_axis(Text)
+  | different_size(Text)
   | wrong_index_count(Int)
   | out_of_range(Text, Int)
   | bad_slice(Text, Int, Int)
@@ -17,6 +18,7 @@ pub Problem is Shown {
       :repeated_axis(axis) => "the axis {axis} is named twice"
       :unknown_axis(axis) => "there's no axis named {axis}"
       :missing_axis(axis) => "the axis {axis} was left out"
+      :different_size(axis) => "the axis {axis} has different sizes in the two arrays"
       :wrong_index_count(given) => "a coordinate needs one index for each axis, but has {given}"
       :out_of_range(axis, index) => "{index} is outside the axis {axis}"
       :bad_slice(axis, from, to) => "{from}..{to} isn't a range within the axis {axis}"

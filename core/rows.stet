@@ -78,3 +78,49 @@ fn sorted_rows(columns: [List<Int>], order: [Int], count: Size) -> List<Int> {
   items.sort_by_int(item => item.key)
   items.map(item => item.row)
 }
+
+// Calls `decide` with the values that two lists of rows have at each coordinate that's in either,
+// and keeps the answers that aren't none. Both have to be in order of coordinates, with no
+// duplicates.
+pub fn combine<A: Plain, B: Plain, C: Plain, E>(
+  left: Rows<A>,
+  right: Rows<B>,
+  decide: fn(A?, B?) -> C? fails E,
+) -> Rows<C> fails E {
+  var combined = Rows<C>.new(left.columns.size), l = 0, r = 0
+  while l < left.values.size or r < right.values.size {
+    side = next_side(left, l, right, r)
+    in_left = side != :right
+    in_right = side != :left
+    answer = decide(
+      if in_left { left.values[l] } else { none },
+      if in_right { right.values[r] } else { none },
+    )
+    if answer is some(value) {
+      for axis, edit column in combined.columns {
+        column.push(if in_left { left.columns[axis][l] } else { right.columns[axis][r] })
+      }
+
+      combined.values.push(value)
+    }
+
+    if in_left { l += 1 }
+    if in_right { r += 1 }
+  }
+
+  combined
+}
+
+type Side = left | right | both
+
+// Says which of two rows has the earlier coordinate. One of them may be past the end of its list.
+fn next_side<A: Plain, B: Plain>(left: Rows<A>, l: Int, right: Rows<B>, r: Int) -> Side {
+  if r == right.values.size { return :left }
+  if l == left.values.size { return :right }
+  for axis, column in left.columns {
+    if column[l] < right.columns[axis][r] { return :left }
+    if column[l] > right.columns[axis][r] { return :right }
+  }
+
+  :both
+}
