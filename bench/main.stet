@@ -1,0 +1,51 @@
+// Times each operation on made-up sales. Its argument is the number of entries.
+
+import levels { Axis, Builder }
+import random
+
+data Usage {}
+
+Usage is Shown {
+  fn text(self) -> Text { "usage: bench ENTRIES" }
+}
+
+fn timed<R, E>(label: Str, work: fn() -> R fails E) -> R fails E {
+  start = Clock.monotonic()
+  outcome = work()
+  Console.print("{label.pad_end(10)}{(Clock.monotonic() - start).ms()} ms")
+  outcome
+}
+
+fn main() {
+  [argument] = Env.args() else fail Usage {}
+  count = argument.to_int() else fail Usage {}
+  axes: List<Axis> = [
+    Axis { name: "customer", size: 1_000_000 },
+    Axis { name: "product", size: 50_000 },
+    Axis { name: "store", size: 200 },
+    Axis { name: "day", size: 365 },
+  ]
+
+  var builder = Builder<Int>.new(axes), rng = random.new(1)
+  for _ in 0..count { builder.add(axes.map(axis => rng.below(axis.size)), 1) }
+  sales = timed("build", () => builder.build())
+
+  var again = random.new(1)
+  found = timed("get each", () => {
+    var hits = 0
+    for _ in 0..count {
+      hits += Int(sales.get(axes.map(axis => again.below(axis.size))) is not none)
+    }
+
+    hits
+  })
+
+  listed = timed("entries", () => sales.entries()).size
+  by_day = timed("reorder", () => sales.reorder(["day", "customer", "store", "product"]))
+  week = timed("slice", () => by_day.slice("day", 0, 7))
+  sums = timed("sum_over", () => sales.sum_over(["customer", "product"]))
+  doubled = timed("plus", () => sales.plus(by_day))
+  Console.print(timed("explain", () => sales.explain()))
+  Console.print("{found} found, {listed} listed, {week.total()} in a week")
+  Console.print("{sums.total()} in all, {doubled.total()} when doubled")
+}
