@@ -4,6 +4,15 @@
 // There's a column of indexes for each axis. Row `r` has the value `values[r]`.
 pub data Rows<T: Plain> { columns: List<List<Int>>, values: List<T> }
 
+pub spec fn Rows.is_at(self, row: Int, at: [Int]) -> Bool {
+  at.size == @columns.size and every axis in 0..at.size { @columns[axis].get(row) == at[axis] }
+}
+
+// Whether some row has this coordinate and value.
+pub spec fn Rows.holds(self, at: [Int], value: T) -> Bool {
+  any row in 0..@values.size { @is_at(row, at) and identical(@values[row], value) }
+}
+
 pub fn Rows.new(rank: Size) -> Rows<T> {
   Rows { columns: List.filled(rank, List<Int>()), values: [] }
 }
@@ -19,6 +28,13 @@ pub fn Rows.coordinate(self, row: Int) -> List<Int> { @columns.map(column => col
 
 // Returns these rows, in this order.
 pub fn Rows.select(self, chosen: [Int]) -> Rows<T> {
+  claim result.columns.size == @columns.size and result.values.size == chosen.size
+  claim every column in result.columns { column.size == chosen.size }
+  claim every i, row in chosen { identical(result.values[i], @values[row]) }
+  claim every at: List<Int> {
+    every i, row in chosen { result.is_at(i, at) == @is_at(row, at) }
+  }
+
   Rows {
     columns: @columns.map(column => chosen.map(row => column[row])),
     values: chosen.map(row => @values[row]),
@@ -50,18 +66,36 @@ pub fn Rows.merged<T: Plain, E>(self, merge: fn(T, T) -> T fails E) -> Rows<T> f
 // Returns the rows sorted by these axes, with the first as the most significant. Rows that tie stay
 // in order.
 pub fn Rows.sorted(self, order: [Int]) -> Rows<T> {
+  claim result.columns.size == @columns.size
+  claim every column in result.columns { column.size == result.values.size }
+  claim every at: List<Int>, value: T { result.holds(at, value) == @holds(at, value) }
+
   @select(sorted_rows(@columns, order, @values.size))
 }
 
 pub fn every_axis(rank: Size) -> List<Int> { List.filled_by(rank, axis => axis) }
+
+// Whether a list has each of the numbers `0..count` once.
+pub fn is_order(order: [Int], count: Size) -> Bool {
+  order.size == count
+    and order.all(n => 0 <= n < count)
+    and (every j in 0..count {
+      every i in 0..j { order[i] != order[j] }
+    })
+    and every n in 0..count { order.has(n) }
+}
 
 type Keyed { key: Int, row: Int }
 
 // This is a radix sort from the last axis to the first. Each pass takes as many axes as fit in one
 // key, which is usually all of them.
 fn sorted_rows(columns: [List<Int>], order: [Int], count: Size) -> List<Int> {
+  claim is_permutation(result, range_list(0, count))
+
   var items = List.filled_by(count, row => Keyed { key: 0, row }), bits_used = 0
   for axis in reverse order {
+    invariant is_permutation(items.map(item => item.row), range_list(0, count))
+
     column = columns[axis]
     bits = u64(column.max() else 0).bit_width()
     if bits == 0 { continue }

@@ -2,26 +2,125 @@
 
 import bitset { BitSet }
 import ./level { Level }
-import ./rows { Rows }
+import ./rows { Rows, is_order }
 import ./sizes { Kind, ValueBytes }
 
 // The levels run from the outermost to the innermost, with one for each axis. `values` has an item
 // for each slot of the last one, and `filled` says which of those are entries.
 pub type Store<T: Plain> { pub readonly levels: List<Level>, values: List<T>, filled: BitSet }
+  claim is_nested(@levels) and has_each_axis_once(@levels)
+  claim @values.size == leaf_count(@levels)
+  claim every slot: Int {
+    if @filled.has(slot) { 0 <= slot < @values.size }
+  }
+
+// Whether there's an entry with this coordinate and value. Claims use this, which doesn't depend on
+// the layout, to say what a store contains.
+pub spec fn Store.holds(self, at: [Int], value: T) -> Bool {
+  any slot in 0..@values.size {
+    @filled.has(slot) and is_at(@levels, slot, at) and identical(@values[slot], value)
+  }
+}
+
+spec fn leaf_count(levels: [Level]) -> Int {
+  if levels.size == 0 { 1 } else { levels[levels.size - 1].slot_count }
+}
+
+spec fn is_nested(levels: [Level]) -> Bool {
+  every depth, each in levels {
+    each.parent_count == if depth == 0 { 1 } else { levels[depth - 1].slot_count }
+  }
+}
+
+spec fn has_each_axis_once(levels: [Level]) -> Bool {
+  (every each in levels { each.axis < levels.size })
+    and (every j in 0..levels.size {
+      every i in 0..j { levels[i].axis != levels[j].axis }
+    })
+    and every axis in 0..levels.size { has_axis(levels, levels.size, axis) }
+}
+
+// Whether one of the first `depth` levels is for this axis.
+spec fn has_axis(levels: [Level], depth: Int, axis: Int) -> Bool {
+  any i in 0..min(depth, levels.size) { levels[i].axis == axis }
+}
+
+// The index on an axis of a slot in the last of these levels.
+spec fn index_on(levels: [Level], axis: Int, slot: Int) -> Int {
+  last = levels.last() else return -1
+  if last.axis == axis { return last.index_of(slot) }
+  index_on(levels[..levels.size - 1], axis, last.parent_of(slot))
+}
+
+spec fn is_at(levels: [Level], slot: Int, at: [Int]) -> Bool {
+  at.size == levels.size and every axis in 0..at.size { index_on(levels, axis, slot) == at[axis] }
+}
+
+// The same, for just the axes that these levels have.
+spec fn is_on_the_way(levels: [Level], slot: Int, at: [Int]) -> Bool {
+  last = levels.last() else return slot == 0
+  0 <= slot < last.slot_count
+    and last.axis < at.size
+    and last.index_of(slot) == at[last.axis]
+    and is_on_the_way(levels[..levels.size - 1], last.parent_of(slot), at)
+}
+
+proof fn way_matches_indexes(levels: [Level], slot: Int, at: [Int]) {
+  require is_nested(levels), 0 <= slot < leaf_count(levels)
+  require every each in levels { each.axis < at.size }
+  require every j in 0..levels.size {
+    every i in 0..j { levels[i].axis != levels[j].axis }
+  }
+
+  claim is_on_the_way(levels, slot, at)
+    == every each in levels { index_on(levels, each.axis, slot) == at[each.axis] }
+
+  if levels.last() is some(last) {
+    way_matches_indexes(levels[..levels.size - 1], last.parent_of(slot), at)
+  }
+}
+
+// A slot that a lookup doesn't reach at one depth has no descendant that it reaches.
+proof fn way_passes_through(levels: [Level], depth: Int, slot: Int, at: [Int]) {
+  require 0 <= depth <= levels.size, is_on_the_way(levels, slot, at)
+  claim any above in 0..leaf_count(levels[..depth]) { is_on_the_way(levels[..depth], above, at) }
+
+  if depth < levels.size {
+    way_passes_through(
+      levels[..levels.size - 1],
+      depth,
+      levels[levels.size - 1].parent_of(slot),
+      at,
+    )
+  }
+}
 
 // Stores rows that all have different coordinates. The level at each depth is for the axis
 // `order[depth]`, and has the type `kinds[depth]`. `blank` goes in the empty slots, and is never
 // read.
 pub fn Store.pack(
-  rows: Rows<T>,
+  given: Rows<T>,
   axis_sizes: [Int],
   order: [Int],
   kinds: [Kind],
   blank: T,
 ) -> Store<T> {
-  sorted = rows.sorted(order)
+  require is_order(order, given.columns.size)
+  claim result.levels.size == order.size
+  claim every at: List<Int>, value: T { result.holds(at, value) == given.holds(at, value) }
+
+  sorted = given.sorted(order)
   var levels = List<Level>(), slot_count = 1, slots = List.filled(sorted.values.size, 0)
   for depth, axis in order {
+    invariant levels.size == depth and every i in 0..depth { levels[i].axis == order[i] }
+    invariant is_nested(levels) and slot_count == leaf_count(levels)
+    invariant slots.size == sorted.values.size and every slot in slots { 0 <= slot < slot_count }
+    invariant every row, slot in slots {
+      every i in 0..depth {
+        index_on(levels, order[i], slot) == sorted.columns[order[i]][row]
+      }
+    }
+
     width = sizes.width_of(axis_sizes[axis])
     built = level.build(axis, kinds[depth], width, slot_count, slots, sorted.columns[axis])
     slot_count = built.level.slot_count
@@ -31,8 +130,23 @@ pub fn Store.pack(
 
   var values = List.filled(slot_count, blank), filled = BitSet.new()
   for row, slot in slots {
+    invariant values.size == slot_count
+    invariant every s: Int {
+      filled.has(s) == any r in 0..row { slots[r] == s }
+    }
+
+    invariant every r in 0..row { identical(values[slots[r]], sorted.values[r]) }
+
     if not filled.add(slot) { panic("duplicates are merged before rows are stored") }
     values[slot] = sorted.values[row]
+  }
+
+  prove every row, slot in slots {
+    every axis in 0..order.size { index_on(levels, axis, slot) == sorted.columns[axis][row] }
+  }
+
+  prove every at: List<Int> {
+    every row, slot in slots { is_at(levels, slot, at) == sorted.is_at(row, at) }
   }
 
   Store { levels, values, filled }
@@ -48,13 +162,49 @@ pub fn Store.bytes(self, value_bytes: ValueBytes) -> Int {
 
 // Returns the entry at a coordinate, which has an index for each axis.
 pub fn Store.get(self, at: [Int]) -> T? {
-  var slot = 0
-  for each in @levels { slot = try each.child(slot, at[each.axis]) }
+  require at.size == @levels.size
+  claim every value: T { identical(result, some(value)) == @holds(at, value) }
+
+  prove every slot in 0..@values.size {
+    is_at(@levels, slot, at) == is_on_the_way(@levels, slot, at)
+  } by {
+    way_matches_indexes(@levels, slot, at)
+  }
+
+  slot = try find_leaf(@levels, at)
   if @filled.has(slot) { @values[slot] } else { none }
 }
 
+fn find_leaf(levels: [Level], at: [Int]) -> Int? {
+  proved require is_nested(levels)
+  claim every slot: Int { is_on_the_way(levels, slot, at) == (result == slot) }
+
+  var slot = 0
+  for depth, each in levels {
+    invariant 0 <= slot < leaf_count(levels[..depth])
+    invariant every other: Int { is_on_the_way(levels[..depth], other, at) == (other == slot) }
+
+    prove every leaf: Int {
+      if is_on_the_way(levels, leaf, at) {
+        any above in 0..each.slot_count { is_on_the_way(levels[..depth + 1], above, at) }
+      }
+    } by {
+      way_passes_through(levels, depth + 1, leaf, at)
+    }
+
+    slot = try each.child(slot, at[each.axis])
+  }
+
+  slot
+}
+
 // Returns all the entries, in the order that they're stored.
-pub fn Store.unpack(self) -> Rows<T> { @rows_in(@filled.list()) }
+pub fn Store.unpack(self) -> Rows<T> {
+  claim result.columns.size == @levels.size
+  claim every at: List<Int>, value: T { result.holds(at, value) == @holds(at, value) }
+
+  @rows_in(@filled.list())
+}
 
 // Returns the entries whose index on an axis is in `from..to`, which has to be within the axis. It
 // looks at each slot above that axis's level, but at nothing below it that's outside the range.
@@ -73,8 +223,28 @@ pub fn Store.unpack_between(self, axis: Int, from: Int, to: Int) -> Rows<T> {
 
 // Returns the entries in these slots of the last level, by climbing from them to the root.
 fn Store.rows_in(self, leaves: [Int]) -> Rows<T> {
+  claim result.columns.size == @levels.size and result.values.size == leaves.size
+  claim every row, slot in leaves { identical(result.values[row], @values[slot]) }
+  claim every at: List<Int> {
+    every row, slot in leaves { result.is_at(row, at) == is_at(@levels, slot, at) }
+  }
+
   var columns = List.filled(@levels.size, List<Int>()), slots = copy leaves
-  for each in reverse @levels {
+  for depth, each in reverse @levels {
+    invariant columns.size == @levels.size and slots.size == leaves.size
+    invariant every i in depth..@levels.size {
+      column = columns[@levels[i].axis]
+      column.size == leaves.size
+        and every row, leaf in leaves { column[row] == index_on(@levels, @levels[i].axis, leaf) }
+    }
+
+    invariant every i in 0..depth {
+      every row, leaf in leaves {
+        index_on(@levels, @levels[i].axis, leaf)
+          == index_on(@levels[..depth], @levels[i].axis, slots[row])
+      }
+    }
+
     columns[each.axis] = each.indexes_of(slots)
     slots = each.parents_of(slots)
   }
