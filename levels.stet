@@ -58,9 +58,22 @@ pub fn Builder.build_by<T: Value, E>(self, merge: fn(T, T) -> T fails E) -> Spar
 }
 
 pub type SparseArray<T: Value> { pub readonly axes: List<Axis>, store: Store<T> }
+  claim @store.levels.size == @axes.size
+
+// For claims: whether there's an entry with this coordinate and value.
+pub spec fn SparseArray.holds(self, at: [Int], value: T) -> Bool { @store.holds(at, value) }
+
+pub spec fn SparseArray.has_same_entries(self, other: SparseArray<T>) -> Bool {
+  @axes == other.axes
+    and every at: List<Int>, value: T { @holds(at, value) == other.holds(at, value) }
+}
 
 // Stores rows that all have different coordinates, in the smallest of the candidate layouts.
 fn arrange<T: Value>(axes: [Axis], given: Rows<T>) -> SparseArray<T> {
+  require given.columns.size == axes.size
+  claim result.axes == axes
+  claim every at: List<Int>, value: T { result.holds(at, value) == given.holds(at, value) }
+
   best = candidates_for(axes, given)[0]
   pack(axes, given, best.order, best.kinds)
 }
@@ -76,6 +89,10 @@ fn pack<T: Value>(
   order: [Int],
   kinds: [sizes.Kind],
 ) -> SparseArray<T> {
+  require given.columns.size == axes.size
+  claim result.axes == axes
+  claim every at: List<Int>, value: T { result.holds(at, value) == given.holds(at, value) }
+
   SparseArray {
     axes: copy axes,
     store: Store.pack(given, axis_list.sizes_of(axes), order, kinds, T.zero),
@@ -84,6 +101,11 @@ fn pack<T: Value>(
 
 // Returns the value at a coordinate, or none if there's no entry there.
 pub fn SparseArray.get(self, at: [Int]) -> T? fails Problem {
+  claim succeeds == axis_list.is_inside(@axes, at)
+  claim if succeeds {
+    every value: T { identical(result, some(value)) == @holds(at, value) }
+  }
+
   axis_list.check_coordinate(@axes, at)
   @store.get(at)
 }
@@ -92,6 +114,13 @@ pub fn SparseArray.entry_count(self) -> Size { @store.entry_count() }
 
 // Returns the entries in order of their coordinates, whatever the layout is.
 pub fn SparseArray.entries(self) -> List<Entry<T>> {
+  claim every entry in result { @holds(entry.at, entry.value) }
+  claim every at: List<Int>, value: T {
+    if @holds(at, value) {
+      any entry in result { entry.at == at and identical(entry.value, value) }
+    }
+  }
+
   sorted = @sorted_rows()
   List.filled_by(sorted.values.size, row => {
     Entry { at: sorted.coordinate(row), value: sorted.values[row] }
@@ -142,6 +171,8 @@ pub fn SparseArray.convert(
   layout: [LevelType],
   max_bytes: Int = largest_list,
 ) -> SparseArray<T> fails Problem {
+  claim if succeeds { result.has_same_entries(self) }
+
   order = axis_list.order_of(@axes, layouts.names_of(layout))
   kinds = layouts.kinds_of(layout)
   given = @store.unpack()
@@ -154,6 +185,8 @@ pub fn SparseArray.convert(
 // Returns the same entries with the levels in this order, outermost first, and of the types that
 // take the least space. Coordinates are still written in the order that the axes were declared.
 pub fn SparseArray.reorder(self, names: [Text]) -> SparseArray<T> fails Problem {
+  claim if succeeds { result.has_same_entries(self) }
+
   order = axis_list.order_of(@axes, names)
   given = @store.unpack()
   pack(@axes, given, order, sizes.best_kinds(counts_in(@axes, given, order), T.stored_bytes))

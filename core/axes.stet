@@ -13,7 +13,13 @@ pub fn check_axes(axes: [Axis]) fails Problem {
   }
 }
 
+pub spec fn is_inside(axes: [Axis], at: [Int]) -> Bool {
+  at.size == axes.size and every number, axis in axes { 0 <= at[number] < axis.size }
+}
+
 pub fn check_coordinate(axes: [Axis], at: [Int]) fails Problem {
+  claim succeeds == is_inside(axes, at)
+
   if at.size != axes.size { fail :wrong_index_count(at.size) }
   for number, axis in axes { axis.check_index(at[number]) }
 }

@@ -1,0 +1,31 @@
+// Laws about several calls. This file has no "pub module" line, so the package's users can't import
+// it.
+
+import ./levels { LevelType, SparseArray, Value }
+
+// Every layout gives the same value at every coordinate, and none where there's no entry.
+fn layout_is_unseen<T: Value>(
+  array: SparseArray<T>,
+  layout: [LevelType],
+  at: [Int],
+) -> ProofOnly<Bool> {
+  claim if succeeds { result }
+
+  before = array.get(at)
+  converted = array.convert(layout)
+  after = converted.get(at)
+  prove if before is some(value) { array.holds(at, value) and converted.holds(at, value) }
+  prove if after is some(value) { converted.holds(at, value) and array.holds(at, value) }
+  proof_only(identical(before, after))
+}
+
+// A generic function is proved for the types that it's called with.
+pub fn layout_is_unseen_for_both_types(
+  counts: SparseArray<Int>,
+  amounts: SparseArray<F64>,
+  layout: [LevelType],
+  at: [Int],
+) {
+  _ = layout_is_unseen(counts, layout, at)
+  _ = layout_is_unseen(amounts, layout, at)
+}
