@@ -37,23 +37,42 @@ pub data Candidate { layout: List<LevelType>, bytes: Int }
 // Collects entries in any order, and then builds an array from them.
 pub type Builder<T: Value> { axes: List<Axis>, rows: Rows<T> }
 
+// For claims: the values that were added at a coordinate, in the order that they came.
+pub spec fn Builder.added_at(self, at: [Int]) -> [T] { @rows.values_at(at, @rows.values.size) }
+
 pub fn Builder.new(take axes: List<Axis>) -> Builder<T> fails Problem {
+  claim if succeeds {
+    every at: List<Int> { result.added_at(at).size == 0 }
+  }
+
   axis_list.check_axes(axes)
   Builder { rows: Rows.new(axes.size), axes }
 }
 
 // Adds an entry. If the coordinate is refused, nothing is added.
 pub fn Builder.add(edit self, at: [Int], value: T) fails Problem {
+  claim succeeds == axis_list.is_inside(@axes, at)
+  claim every other: List<Int> {
+    earlier = (old self).added_at(other)
+    identical(@added_at(other), if succeeds and other == at { earlier + [value] } else { earlier })
+  }
+
   axis_list.check_coordinate(@axes, at)
   @rows.push(at, value)
 }
 
 // Builds an array in the smallest layout found. Values at the same coordinate are added up, in the
 // order that they came.
-pub fn Builder.build(self) -> SparseArray<T> fails Problem { @build_by(values.add) }
+pub fn Builder.build(self) -> SparseArray<T> fails Problem {
+  claim if succeeds { result.is_built_from(self, values.add) }
+
+  @build_by(values.add)
+}
 
 // The same, but values at the same coordinate become merge(merge(first, second), third) and so on.
 pub fn Builder.build_by<T: Value, E>(self, merge: fn(T, T) -> T fails E) -> SparseArray<T> fails E {
+  claim if succeeds { result.is_built_from(self, merge) }
+
   arrange(@axes, @rows.merged(merge))
 }
 
@@ -62,6 +81,17 @@ pub type SparseArray<T: Value> { pub readonly axes: List<Axis>, store: Store<T> 
 
 // For claims: whether there's an entry with this coordinate and value.
 pub spec fn SparseArray.holds(self, at: [Int], value: T) -> Bool { @store.holds(at, value) }
+
+// There's an entry just where values were added, and it's those values merged in order.
+pub spec fn SparseArray.is_built_from<T: Value, E>(
+  self,
+  builder: Builder<T>,
+  merge: fn(T, T) -> T fails E,
+) -> Bool {
+  @axes == builder.axes and every at: List<Int>, value: T {
+    @holds(at, value) == identical(rows.folded(builder.added_at(at), merge), some(value))
+  }
+}
 
 pub spec fn SparseArray.has_same_entries(self, other: SparseArray<T>) -> Bool {
   @axes == other.axes

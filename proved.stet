@@ -1,7 +1,7 @@
 // Laws about several calls. This file has no "pub module" line, so the package's users can't import
 // it.
 
-import ./levels { LevelType, SparseArray, Value }
+import ./levels { Builder, LevelType, SparseArray, Value }
 
 // Every layout gives the same value at every coordinate, and none where there's no entry.
 fn layout_is_unseen<T: Value>(
@@ -29,3 +29,13 @@ pub fn layout_is_unseen_for_both_types(
   _ = layout_is_unseen(counts, layout, at)
   _ = layout_is_unseen(amounts, layout, at)
 }
+
+// A function that takes a closure is proved for the closures that it's given, and this one could be
+// any function.
+pub data Merge { of: fn(Int, Int) -> Int }
+
+pub fn build_by_any_merge(builder: Builder<Int>, merge: Merge) -> SparseArray<Int> {
+  builder.build_by((earlier, later) => merge.of(earlier, later))
+}
+
+pub fn build_floats(builder: Builder<F64>) -> SparseArray<F64> { builder.build() }

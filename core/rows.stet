@@ -1,6 +1,8 @@
 // Entries as a flat list of rows, which is the form that they have on their way into a layout and
 // out of one.
 
+part merging
+
 // There's a column of indexes for each axis. Row `r` has the value `values[r]`.
 pub data Rows<T: Plain> { columns: List<List<Int>>, values: List<T> }
 
@@ -18,7 +20,15 @@ pub fn Rows.new(rank: Size) -> Rows<T> {
 }
 
 pub fn Rows.push(edit self, at: [Int], value: T) {
-  require at.size == @columns.size
+  require at.size == @columns.size, @columns.all(column => column.size == @values.size)
+  claim @columns.size == old @columns.size
+  claim every other: List<Int> {
+    earlier = (old self).values_at(other, old @values.size)
+    identical(
+      @values_at(other, @values.size),
+      if other == at { earlier + [value] } else { earlier },
+    )
+  }
 
   for axis, index in at { @columns[axis].push(index) }
   @values.push(value)
@@ -44,23 +54,6 @@ pub fn Rows.select(self, chosen: [Int]) -> Rows<T> {
 // Returns the same rows with just these axes, in this order.
 pub fn Rows.with_axes(take self, axes: [Int]) -> Rows<T> {
   Rows { columns: axes.map(axis => @columns[axis]), values: @values }
-}
-
-// Returns one row for each coordinate, in order of coordinates. The values at one coordinate are
-// merged from the first to the last, as in merge(merge(first, second), third).
-pub fn Rows.merged<T: Plain, E>(self, merge: fn(T, T) -> T fails E) -> Rows<T> fails E {
-  sorted = @sorted(every_axis(@columns.size))
-  var firsts = List<Int>(), values = List<T>()
-  for row, value in sorted.values {
-    if row > 0 and sorted.columns.all(column => column[row] == column[row - 1]) {
-      values[values.size - 1] = merge(values[values.size - 1], value)
-    } else {
-      firsts.push(row)
-      values.push(value)
-    }
-  }
-
-  Rows { columns: sorted.columns.map(column => firsts.map(row => column[row])), values }
 }
 
 // Returns the rows sorted by these axes, with the first as the most significant. Rows that tie stay

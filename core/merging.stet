@@ -1,0 +1,142 @@
+// Merges the rows that have the same coordinate.
+
+part of rows
+
+// Returns one row for each coordinate, in order of coordinates. The values at one coordinate are
+// merged from the first to the last, as in merge(merge(first, second), third).
+pub fn Rows.merged<T: Plain, E>(self, merge: fn(T, T) -> T fails E) -> Rows<T> fails E {
+  require @columns.all(column => column.size == @values.size)
+  claim if succeeds { result.columns.size == @columns.size }
+  claim if succeeds {
+    every at: List<Int>, value: T {
+      result.holds(at, value) == identical(folded(@values_at(at, @values.size), merge), some(value))
+    }
+  }
+
+  groups = group_rows(@columns, @values.size)
+  var so_far = List<T?>.filled(groups.members.size, none)
+  for row, value in @values {
+    invariant so_far.size == groups.members.size
+    invariant every at: List<Int> {
+      every group, member in groups.members {
+        if @is_at(member, at) {
+          identical(folded(@values_at(at, row), merge), so_far[group])
+            and (so_far[group] is none) == (@values_at(at, row).size == 0)
+        }
+      }
+    }
+
+    invariant every at: List<Int> {
+      @values_at(at, row).size == 0 or any member in groups.members { @is_at(member, at) }
+    }
+
+    group = groups.group_of[row]
+    prove every at: List<Int> {
+      every other, member in groups.members {
+        if @is_at(member, at) { @is_at(row, at) == (other == group) }
+      }
+    }
+
+    so_far[group] = if so_far[group] is some(earlier) { merge(earlier, value) } else { value }
+  }
+
+  var combined = @select(groups.members)
+  combined.values = so_far.map(value => value else panic("each group has a row"))
+  combined
+}
+
+// The values that the first `count` rows have at a coordinate, in order.
+pub spec fn Rows.values_at(self, at: [Int], count: Int) -> [T] {
+  require count <= @values.size
+  decreases count
+
+  if count <= 0 { return [] }
+  earlier = @values_at(at, count - 1)
+  if @is_at(count - 1, at) { earlier + [@values[count - 1]] } else { earlier }
+}
+
+// Merges values from the first to the last. It's none if there are none, or if a merge fails.
+pub spec fn folded<T: Exact, E>(values: [T], merge: fn(T, T) -> T fails E) -> T? {
+  last = try values.last()
+  if values.size == 1 { return last }
+  merge(try folded(values[..values.size - 1], merge), last) catch _ { return none }
+}
+
+// Rows with the same coordinate form a group. `members` has one row from each group, in order of
+// coordinates, and `group_of` has each row's place in that list.
+type Groups { members: List<Int>, group_of: List<Int> }
+
+fn group_rows(columns: [List<Int>], count: Size) -> Groups {
+  proved require every column in columns { column.size == count }
+  claim result.group_of.size == count
+  claim every member in result.members { 0 <= member < count }
+  claim every row, group in result.group_of {
+    0 <= group < result.members.size and is_tied(columns, row, result.members[group])
+  }
+
+  claim every j in 0..result.members.size {
+    every i in 0..j { not is_tied(columns, result.members[i], result.members[j]) }
+  }
+
+  order = sorted_rows(columns, every_axis(columns.size), count)
+  var members = List<Int>(), group_of = List.filled(count, 0)
+  for done, row in order {
+    invariant group_of.size == count and every member in members { 0 <= member < count }
+    invariant every i in 0..done {
+      0 <= group_of[order[i]] < members.size
+        and is_tied(columns, order[i], members[group_of[order[i]]])
+    }
+
+    invariant every j in 0..members.size {
+      every i in 0..j { is_before(columns, members[i], members[j], 0) }
+    }
+
+    if members.is_empty() or starts_group(columns, members[members.size - 1], row) {
+      members.push(row)
+    }
+
+    group_of[row] = members.size - 1
+  }
+
+  Groups { members, group_of }
+}
+
+// Says whether a row's coordinate differs from that of the row that was sorted before it.
+fn starts_group(columns: [List<Int>], previous: Int, row: Int) -> Bool {
+  claim if result { is_before(columns, previous, row, 0) } else { is_tied(columns, previous, row) }
+
+  for axis, column in columns {
+    invariant is_before(columns, previous, row, 0) == is_before(columns, previous, row, axis)
+
+    if column[previous] < column[row] { return true }
+    if column[previous] > column[row] { panic("the rows were sorted") }
+  }
+
+  false
+}
+
+spec fn is_tied(columns: [List<Int>], a: Int, b: Int) -> Bool {
+  every column in columns { column.get(a) == column.get(b) }
+}
+
+// Compares two rows' coordinates, from this axis on.
+spec fn is_before(columns: [List<Int>], a: Int, b: Int, axis: Int) -> Bool {
+  decreases columns.size - axis
+  claim if result { not is_tied(columns, a, b) }
+
+  column = columns.get(axis) else return false
+  x = column.get(a) else return false
+  y = column.get(b) else return false
+  x < y or (x == y and is_before(columns, a, b, axis + 1))
+}
+
+proof fn before_is_transitive(columns: [List<Int>], a: Int, b: Int, c: Int, axis: Int) {
+  decreases columns.size - axis
+
+  about is_before(columns, a, b, axis), is_before(columns, b, c, axis)
+  claim if is_before(columns, a, b, axis) and is_before(columns, b, c, axis) {
+    is_before(columns, a, c, axis)
+  }
+
+  if axis < columns.size { before_is_transitive(columns, a, b, c, axis + 1) }
+}
