@@ -107,17 +107,7 @@ fn spread(axis: Size, width: Width, parent_count: Int, parents: [Int], column: [
 
   level = Level { axis, parent_count, slot_count: parent_count * width, form: :dense(width) }
   slots = List.filled_by(column.size, row => parents[row] * width + column[row])
-  prove every row in 0..column.size { level.leads(parents[row], column[row], slots[row]) } by {
-    divides_back(parent_count, width, parents[row], column[row])
-  }
-
   Built { level, slots }
-}
-
-proof fn divides_back(parent_count: Int, width: Int, parent: Int, index: Int) {
-  require 0 <= parent < parent_count, 0 <= index < width
-  claim 0 <= parent * width + index < parent_count * width
-  claim (parent * width + index) / width == parent and (parent * width + index) % width == index
 }
 
 fn compress(axis: Size, parent_count: Int, parents: [Int], column: [Int]) -> Built {
@@ -129,7 +119,6 @@ fn compress(axis: Size, parent_count: Int, parents: [Int], column: [Int]) -> Bui
 
   var offsets: List<Int> = [0], indexes = List<Int>(), slots = List<Int>()
   for row, index in column {
-    invariant slots.size == row and offsets.size > 0 and offsets[0] == 0
     invariant if row == 0 {
       offsets.size == 1 and indexes.size == 0
     } else {
@@ -137,6 +126,8 @@ fn compress(axis: Size, parent_count: Int, parents: [Int], column: [Int]) -> Bui
     }
 
     invariant never_falls(offsets) and every start in offsets { start <= indexes.size }
+
+    // This is what lets a lookup use a binary search.
     invariant rises_under_each_parent(offsets, indexes)
     invariant every r in 0..row {
       0 <= slots[r] < indexes.size

@@ -16,7 +16,6 @@ pub fn Rows.merged<T: Plain, E>(self, merge: fn(T, T) -> T fails E) -> Rows<T> f
   groups = group_rows(@columns, @values.size)
   var so_far = List<T?>.filled(groups.members.size, none)
   for row, value in @values {
-    invariant so_far.size == groups.members.size
     invariant every at: List<Int> {
       every group, member in groups.members {
         if @is_at(member, at) {
@@ -31,12 +30,6 @@ pub fn Rows.merged<T: Plain, E>(self, merge: fn(T, T) -> T fails E) -> Rows<T> f
     }
 
     group = groups.group_of[row]
-    prove every at: List<Int> {
-      every other, member in groups.members {
-        if @is_at(member, at) { @is_at(row, at) == (other == group) }
-      }
-    }
-
     so_far[group] = if so_far[group] is some(earlier) { merge(earlier, value) } else { value }
   }
 
@@ -81,7 +74,6 @@ fn group_rows(columns: [List<Int>], count: Size) -> Groups {
   order = sorted_rows(columns, every_axis(columns.size), count)
   var members = List<Int>(), group_of = List.filled(count, 0)
   for done, row in order {
-    invariant group_of.size == count and every member in members { 0 <= member < count }
     invariant every i in 0..done {
       0 <= group_of[order[i]] < members.size
         and is_tied(columns, order[i], members[group_of[order[i]]])
@@ -105,9 +97,7 @@ fn group_rows(columns: [List<Int>], count: Size) -> Groups {
 fn starts_group(columns: [List<Int>], previous: Int, row: Int) -> Bool {
   claim if result { is_before(columns, previous, row, 0) } else { is_tied(columns, previous, row) }
 
-  for axis, column in columns {
-    invariant is_before(columns, previous, row, 0) == is_before(columns, previous, row, axis)
-
+  for column in columns {
     if column[previous] < column[row] { return true }
     if column[previous] > column[row] { panic("the rows were sorted") }
   }

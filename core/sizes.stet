@@ -119,6 +119,7 @@ pub fn best_kinds(levels: [Counts], value_bytes: ValueBytes) -> List<Kind> {
 
   var below = List.filled(levels.size, 0)
   for depth in reverse 0..levels.size {
+    // Each answer only needs those for the levels under it.
     invariant is_filled_from(levels, below, depth, value_bytes)
 
     below[depth] = least_bytes(levels, below, depth + 1, levels[depth].in_use, value_bytes)

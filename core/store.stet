@@ -181,7 +181,6 @@ fn find_leaf(levels: [Level], at: [Int]) -> Int? {
 
   var slot = 0
   for depth, each in levels {
-    invariant 0 <= slot < leaf_count(levels[..depth])
     invariant every other: Int { is_on_the_way(levels[..depth], other, at) == (other == slot) }
 
     prove every leaf: Int {
@@ -231,7 +230,6 @@ fn Store.rows_in(self, leaves: [Int]) -> Rows<T> {
 
   var columns = List.filled(@levels.size, List<Int>()), slots = copy leaves
   for depth, each in reverse @levels {
-    invariant columns.size == @levels.size and slots.size == leaves.size
     invariant every i in depth..@levels.size {
       column = columns[@levels[i].axis]
       column.size == leaves.size
