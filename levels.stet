@@ -122,6 +122,10 @@ fn pack<T: Value>(
   require given.columns.size == axes.size
   claim result.axes == axes
   claim every at: List<Int>, value: T { result.holds(at, value) == given.holds(at, value) }
+  claim result.store.levels.size == order.size
+  claim every depth, level in result.store.levels {
+    level.axis == order[depth] and level.kind() == kinds[depth]
+  }
 
   SparseArray {
     axes: copy axes,
@@ -201,7 +205,7 @@ pub fn SparseArray.convert(
   layout: [LevelType],
   max_bytes: Int = largest_list,
 ) -> SparseArray<T> fails Problem {
-  claim if succeeds { result.has_same_entries(self) }
+  claim if succeeds { result.has_same_entries(self) and result.layout() == layout }
 
   order = axis_list.order_of(@axes, layouts.names_of(layout))
   kinds = layouts.kinds_of(layout)
@@ -215,7 +219,9 @@ pub fn SparseArray.convert(
 // Returns the same entries with the levels in this order, outermost first, and of the types that
 // take the least space. Coordinates are still written in the order that the axes were declared.
 pub fn SparseArray.reorder(self, names: [Text]) -> SparseArray<T> fails Problem {
-  claim if succeeds { result.has_same_entries(self) }
+  claim if succeeds {
+    result.has_same_entries(self) and layouts.names_of(result.layout()) == names
+  }
 
   order = axis_list.order_of(@axes, names)
   given = @store.unpack()

@@ -37,6 +37,11 @@ pub fn number_of(axes: [Axis], name: Str) -> Int fails Problem {
 
 // Returns the numbers of some different axes.
 pub fn numbers_of(axes: [Axis], names: [Text]) -> List<Int> fails Problem {
+  claim if succeeds {
+    result.size == names.size
+      and every i, number in result { 0 <= number < axes.size and axes[number].name == names[i] }
+  }
+
   var numbers = List<Int>()
   for name in names {
     number = number_of(axes, name)

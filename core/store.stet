@@ -107,12 +107,17 @@ pub fn Store.pack(
 ) -> Store<T> {
   require is_order(order, given.columns.size)
   claim result.levels.size == order.size
+  claim every depth, each in result.levels {
+    each.axis == order[depth] and each.kind() == kinds[depth]
+  }
+
   claim every at: List<Int>, value: T { result.holds(at, value) == given.holds(at, value) }
 
   sorted = given.sorted(order)
   var levels = List<Level>(), slot_count = 1, slots = List.filled(sorted.values.size, 0)
   for depth, axis in order {
-    invariant levels.size == depth and every i in 0..depth { levels[i].axis == order[i] }
+    invariant levels.size == depth
+      and every i in 0..depth { levels[i].axis == order[i] and levels[i].kind() == kinds[i] }
     invariant is_nested(levels) and slot_count == leaf_count(levels)
     invariant slots.size == sorted.values.size and every slot in slots { 0 <= slot < slot_count }
     invariant every row, slot in slots {
