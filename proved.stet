@@ -1,7 +1,7 @@
 // Laws about several calls. This file has no "pub module" line, so the package's users can't import
 // it.
 
-import ./levels { Builder, LevelType, SparseArray, Value }
+import ./levels { Axis, Builder, Entry, LevelType, SparseArray, Value }
 
 // Every layout gives the same value at every coordinate, and none where there's no entry.
 fn layout_is_unseen<T: Value>(
@@ -38,4 +38,9 @@ pub fn build_by_any_merge(builder: Builder<Int>, merge: Merge) -> SparseArray<In
   builder.build_by((earlier, later) => merge.of(earlier, later))
 }
 
-pub fn build_floats(builder: Builder<F64>) -> SparseArray<F64> { builder.build() }
+// This has the rest of the claims proved for floats too.
+pub fn use_floats(axes: [Axis], entry: Entry<F64>, order: [Text]) -> List<Entry<F64>> {
+  var builder = Builder<F64>.new(axes)
+  builder.add(entry.at, entry.value)
+  builder.build().reorder(order).entries()
+}

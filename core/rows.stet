@@ -116,6 +116,8 @@ pub fn combine<A: Plain, B: Plain, C: Plain, E>(
 ) -> Rows<C> fails E {
   var combined = Rows<C>.new(left.columns.size), l = 0, r = 0
   while l < left.values.size or r < right.values.size {
+    decreases left.values.size - l + right.values.size - r
+
     side = next_side(left, l, right, r)
     in_left = side != :right
     in_right = side != :left
