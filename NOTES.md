@@ -3,7 +3,7 @@
 ## Open questions about the spec
 - **Is a stored zero an entry?** The spec says that converting neither drops nor invents an entry, and a dense level has slots that nobody filled. So here a zero is an entry like any other, and an empty slot isn't one, even if duplicates or a sum cancel out.
 - **Which size model?** The spec asks for a stated one, and doesn't state it. README.md does.
-- **Does the axis order have to be the best one?** The spec only promises the best level types for a given order. Every order is compared for a few axes, and just some orders for more.
+- **Does the axis order have to be the best one?** The spec only promises the best level types for a given order. Every order is compared for up to six axes, and just three orders for more.
 
 ## Rules that must always hold
 1. Every layout gives the same value at every coordinate.
@@ -13,3 +13,11 @@
 5. The sizes in an explanation are those of the layouts that it names, and the pick is the smallest of them.
 6. Slicing, combining and summing give what they would on the full table, without ever building it.
 7. A coordinate that's outside the array, or a sum that doesn't fit, is refused and never gives me a wrong number.
+
+## Other rules
+- If layouts tie, the axis order that comes first wins, counting from the declared one as a dictionary would. Within an order, the outermost level that could be either type is dense.
+- An array may have no axes, and then holds one value or none. An axis may have no indexes.
+- A sum is refused as soon as a running total doesn't fit, even if later values would bring it back.
+- Finite floats that add up to infinity count as overflow. An infinity or a NaN that was supplied is passed on.
+- The total of an array with no entries is zero, but `sum_over` makes no entry where there was nothing to add.
+- Axis names are compared exactly, and may be any text.

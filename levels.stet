@@ -2,7 +2,8 @@
 // every index, or compressed, with a list of those in use. The order of the axes and the type of
 // each level are chosen from the data, and never change what an array holds.
 //
-//     var builder = Builder<Int>.new([Axis { name: "store", size: 40 }, Axis { name: "day", size: 365 }])
+//     axes = [Axis { name: "store", size: 40 }, Axis { name: "day", size: 365 }]
+//     var builder = Builder<Int>.new(axes)
 //     builder.add([7, 100], 3)
 //     sales = builder.build()
 //     expect sales.get([7, 100]) == 3
