@@ -125,6 +125,7 @@ fn compress(axis: Size, parent_count: Int, parents: [Int], column: [Int]) -> Bui
       offsets.size == parents[row - 1] + 1 and slots[row - 1] == indexes.size - 1
     }
 
+    // Each new parent starts where the slots so far end, which keeps the offsets in order.
     invariant never_falls(offsets) and every start in offsets { start <= indexes.size }
 
     // This is what lets a lookup use a binary search.
