@@ -62,7 +62,7 @@ A coordinate has an index in `0..size` for each axis, in the order that you decl
 | `convert(layout, max_bytes)` | Stores it just as you say, as in `[:dense("hour"), :compressed("sensor")]`. Set the optional `max_bytes` if the layout might not fit in memory. |
 | `bytes_in(layout)` | Says what a layout would take, without building it. |
 
-Slices, sums and combinations get a layout picked from their own entries. Values can be Int or F64, or a type of yours that `is Value`, as Visits does in tests/building.tests.
+Slices, sums and combinations get a layout picked from their own entries. Values can be Int or F64, or a type of yours that `is Value`, as Visits does in tests/building.tests. Axes, layouts, entries, candidates and problems can all be interpolated in a string.
 
 ## The size model
 The root has one slot, and each level turns the slots above it into its own.

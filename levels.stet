@@ -32,8 +32,17 @@ const largest_list = 1 << 48
 // A coordinate has an index for each axis, in the order that the axes were declared.
 pub data Entry<T: Value> { at: List<Int>, value: T }
 
+// Another package can't print a type that holds a list or a text, unless it has a line like this.
+Entry<T: Value + Shown> is Shown {
+  fn text(self) -> Text { "{@value} at {@at}" }
+}
+
 // An axis order with its best level types, and the size that they give.
 pub data Candidate { layout: List<LevelType>, bytes: Int }
+
+Candidate is Shown {
+  fn text(self) -> Text { "{@layout} in {@bytes.with_commas()} bytes" }
+}
 
 // Collects entries in any order, and then builds an array from them.
 pub type Builder<T: Value> { axes: List<Axis>, rows: Rows<T> }

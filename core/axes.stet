@@ -5,6 +5,10 @@ import ./problem { Problem }
 // The indexes on an axis are `0..size`.
 pub data Axis { name: Text, size: Int }
 
+Axis is Shown {
+  fn text(self) -> Text { "{@name} in 0..{@size}" }
+}
+
 pub fn check_axes(axes: [Axis]) fails Problem {
   var names = Set<Text>()
   for axis in axes {

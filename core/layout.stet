@@ -6,6 +6,15 @@ import ./sizes { Kind }
 // How one axis, which is named here, is stored. A layout is a list of these, outermost first.
 pub type LevelType = dense(Text) | compressed(Text)
 
+LevelType is Shown {
+  fn text(self) -> Text {
+    match self {
+      :dense(name) => "dense {name}"
+      :compressed(name) => "compressed {name}"
+    }
+  }
+}
+
 pub fn level_type(axis: Axis, kind: Kind) -> LevelType {
   match kind {
     :dense => :dense(axis.name)
@@ -30,11 +39,4 @@ pub fn layout_of(axes: [Axis], order: [Int], kinds: [Kind]) -> List<LevelType> {
   List.filled_by(order.size, depth => level_type(axes[order[depth]], kinds[depth]))
 }
 
-pub fn text_of(layout: [LevelType]) -> Text {
-  words = layout.map(level => match level {
-    :dense(name) => "dense {name}"
-    :compressed(name) => "compressed {name}"
-  })
-
-  words.join(", ")
-}
+pub fn text_of(layout: [LevelType]) -> Text { layout.map(level => "{level}").join(", ") }
