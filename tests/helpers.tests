@@ -77,3 +77,22 @@ pub type LayoutNumber = Int where 0 <= it < 48
 pub fn cube_in(layout: LayoutNumber, cells: [Cell]) -> SparseArray<Int> {
   array_of(cube, pairs_of(cells)).convert(cube_layouts[layout])
 }
+
+// The size model, from README.md's words.
+pub fn model_bytes(axes: [Axis], coordinates: [List<Int>], layout: [LevelType], price: Int) -> Int {
+  var bytes = 0, slots = 1, above = List<Int>()
+  for level in layout {
+    number = axes.find_where(it => level == :dense(it.name) or level == :compressed(it.name))
+      else panic("it's a layout of these axes")
+    above.push(number)
+    if level is :dense(_) {
+      slots *= max(axes[number].size, 1)
+    } else {
+      in_use = Set.of(coordinates.map(at => above.map(n => at[n]))).size
+      bytes += 8 * (slots + 1) + 8 * in_use
+      slots = in_use
+    }
+  }
+
+  bytes + price * slots + 8 * ((slots + 63) / 64)
+}

@@ -1,7 +1,6 @@
-import ../levels { LevelType }
 import ./helpers {
   Cell, LayoutNumber, array_of, axis, cube, cube_in, cube_layouts, cube_orders, every_coordinate,
-  expect_holds, layouts_for, model_of, pairs_of,
+  expect_holds, layouts_for, model_bytes, model_of, pairs_of,
 }
 
 test "converting from any layout to any other keeps just the same entries" (
@@ -19,31 +18,12 @@ test "a zero survives a dense layout, whose empty slots don't become entries" {
   expect_holds(array, model_of([([1, 1, 1], 0)]))
 }
 
-// The size model, from README.md's words.
-fn model_bytes(coordinates: [List<Int>], layout: [LevelType]) -> Int {
-  var bytes = 0, slots = 1, above = List<Int>()
-  for level in layout {
-    number = cube.find_where(it => level == :dense(it.name) or level == :compressed(it.name))
-      else panic("it's a layout of the cube")
-    above.push(number)
-    if level is :dense(_) {
-      slots *= cube[number].size
-    } else {
-      in_use = Set.of(coordinates.map(at => above.map(n => at[n]))).size
-      bytes += 8 * (slots + 1) + 8 * in_use
-      slots = in_use
-    }
-  }
-
-  bytes + 8 * slots + 8 * ((slots + 63) / 64)
-}
-
 test "a layout's predicted and measured sizes are the model's" (
   cells: List<Cell>,
   to: LayoutNumber,
 ) {
   array = array_of(cube, pairs_of(cells))
-  expected = model_bytes(model_of(pairs_of(cells)).keys(), cube_layouts[to])
+  expected = model_bytes(cube, model_of(pairs_of(cells)).keys(), cube_layouts[to], 8)
   expect array.bytes_in(cube_layouts[to]) == expected
   expect array.convert(cube_layouts[to]).bytes() == expected
 }
@@ -52,12 +32,14 @@ test "the chosen layout is the smallest, for each order and over them all" (cell
   array = array_of(cube, pairs_of(cells))
   model = model_of(pairs_of(cells))
   coordinates = model.keys()
-  expect array.bytes() == cube_layouts.map(layout => model_bytes(coordinates, layout)).min()
+  expect array.bytes()
+    == cube_layouts.map(layout => model_bytes(cube, coordinates, layout, 8)).min()
   for order in cube_orders {
     reordered = array.reorder(order)
     choices = layouts_for(order)
     expect choices.has(reordered.layout())
-    expect reordered.bytes() == choices.map(layout => model_bytes(coordinates, layout)).min()
+    expect reordered.bytes()
+      == choices.map(layout => model_bytes(cube, coordinates, layout, 8)).min()
     expect_holds(reordered, model)
   }
 }
