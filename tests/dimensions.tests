@@ -1,7 +1,16 @@
-import ./helpers { array_of, axis, expect_holds, layouts_for, model_of }
+import ../levels { LevelType }
+import ./helpers {
+  array_of, axis, every_coordinate, expect_holds, layouts_for, model_bytes, model_of,
+}
 
 type Bit = Int where 0 <= it < 2
 type Rank = Int where 0 <= it <= 7
+
+fn names_in(layout: [LevelType]) -> List<Text> {
+  layout.map(level => match level {
+    :dense(name) | :compressed(name) => copy name
+  })
+}
 
 test "arrays of up to seven axes agree with the model, and have the best level types" (
   rank: Rank,
@@ -14,12 +23,32 @@ test "arrays of up to seven axes agree with the model, and have the best level t
   array = array_of(axes, entries)
   expect_holds(array, model_of(entries))
 
-  order = array.layout().map(level => match level {
-    :dense(name) | :compressed(name) => copy name
-  })
-
-  choices = layouts_for(order)
+  choices = layouts_for(names_in(array.layout()))
   converted = array.convert(choices[Int(choice) % choices.size])
   expect array.bytes() <= converted.bytes()
   expect_holds(converted, model_of(entries))
+}
+
+test "every order is compared for up to six axes, and no further" {
+  rank = each(0..=7)
+  array =
+    array_of(List.filled_by(rank, number => axis("a{number}", 2)), [(List.filled(rank, 0), 1)])
+  expect array.explain().contains("Every axis order was compared") == (rank <= 6)
+
+  // With seven axes that each use one index, the three orders are all the declared one.
+  orders = array.candidates().map(candidate => names_in(candidate.layout))
+  expect orders.size == [1, 1, 2, 6, 24, 120, 720, 1][rank] and Set.of(orders).size == orders.size
+}
+
+test "with six axes, the best order is found even if no rule of thumb gives it" {
+  // Each axis uses two indexes, so sorting by that gives the declared order. But only a0 and a2 use
+  // all of theirs, and belong at the bottom.
+  sizes = [2, 900, 2, 900, 900, 900]
+  axes = List.filled_by(6, number => axis("a{number}", sizes[number]))
+  coordinates = every_coordinate([axis("a0", 2), axis("a2", 2), axis("rest", 2)])
+    .map(at => [at[0], at[2], at[1], at[2], at[2], at[2]].list())
+  array = array_of(axes, coordinates.map(at => (at, 1)))
+  expect names_in(array.layout()) == ["a1", "a3", "a4", "a5", "a0", "a2"]
+  expect array.bytes() == model_bytes(axes, coordinates, array.layout(), 8)
+  expect array.bytes() < array.reorder(axes.map(it => it.name)).bytes()
 }
