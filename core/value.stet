@@ -14,7 +14,12 @@ pub trait Value: Plain {
 pub Int is Value {
   stored_bytes = 8
   zero = 0
-  fn plus(self, other: Int) -> Int? { @checked_add(other) }
+  fn plus(self, other: Int) -> Int? {
+    claim if result is some(sum) { sum == self + other }
+    claim (result is none) == not (Int.min_value() <= self + other <= Int.max_value())
+
+    @checked_add(other)
+  }
 }
 
 pub F64 is Value {
@@ -23,6 +28,13 @@ pub F64 is Value {
 
   // An infinity or a NaN that was supplied is passed on, but finite values never make one.
   fn plus(self, other: F64) -> F64? {
+    claim if result is some(answer) { identical(answer, self + other) }
+    claim if @is_finite() and other.is_finite() {
+      (result is not none) == (self + other).is_finite()
+    } else {
+      result is not none
+    }
+
     sum = self + other
     if @is_finite() and other.is_finite() and not sum.is_finite() { none } else { sum }
   }
