@@ -165,13 +165,36 @@ pub fn SparseArray.entries(self) -> List<Entry<T>> {
     }
   }
 
+  claim every j in 0..result.size {
+    every i in 0..j { result[i].at < result[j].at }
+  }
+
   sorted = @sorted_rows()
-  List.filled_by(sorted.values.size, row => {
+  listed = List.filled_by(sorted.values.size, row => {
     Entry { at: sorted.coordinate(row), value: sorted.values[row] }
   })
+
+  prove every j in 0..listed.size {
+    every i in 0..j { listed[i].at < listed[j].at }
+  } by {
+    rows.before_is_less(sorted.columns, i, j, listed[i].at, listed[j].at, 0)
+  }
+
+  listed
 }
 
-fn SparseArray.sorted_rows(self) -> Rows<T> { @store.unpack().sorted(rows.every_axis(@axes.size)) }
+fn SparseArray.sorted_rows(self) -> Rows<T> {
+  claim result.columns.size == @axes.size
+  claim every column in result.columns { column.size == result.values.size }
+  claim every at: List<Int>, value: T { result.holds(at, value) == @holds(at, value) }
+  claim rows.ascends(result.columns, result.values.size)
+
+  order = rows.every_axis(@axes.size)
+  prove every axis in 0..@axes.size { order[axis] == axis and order.has(axis) }
+  sorted = @store.unpack().sorted(order)
+  prove sorted.columns_for(order) == sorted.columns
+  sorted
+}
 
 // Returns the levels, outermost first.
 pub fn SparseArray.layout(self) -> List<LevelType> {

@@ -70,6 +70,11 @@ pub spec fn Level.leads(self, parent: Int, index: Int, slot: Int) -> Bool {
   0 <= slot < @slot_count and @parent_of(slot) == parent and @index_of(slot) == index
 }
 
+pub proof fn slots_differ(level: Level, a: Int, b: Int) {
+  require 0 <= a < level.slot_count, 0 <= b < level.slot_count, a != b
+  claim level.parent_of(a) != level.parent_of(b) or level.index_of(a) != level.index_of(b)
+}
+
 // A level, and the slot in it of each row that it was built from.
 pub data Built { level: Level, slots: List<Int> }
 

@@ -104,29 +104,3 @@ fn starts_group(columns: [List<Int>], previous: Int, row: Int) -> Bool {
 
   false
 }
-
-spec fn is_tied(columns: [List<Int>], a: Int, b: Int) -> Bool {
-  every column in columns { column.get(a) == column.get(b) }
-}
-
-// Compares two rows' coordinates, from this axis on.
-spec fn is_before(columns: [List<Int>], a: Int, b: Int, axis: Int) -> Bool {
-  decreases columns.size - axis
-  claim if result { not is_tied(columns, a, b) }
-
-  column = columns.get(axis) else return false
-  x = column.get(a) else return false
-  y = column.get(b) else return false
-  x < y or (x == y and is_before(columns, a, b, axis + 1))
-}
-
-proof fn before_is_transitive(columns: [List<Int>], a: Int, b: Int, c: Int, axis: Int) {
-  decreases columns.size - axis
-
-  about is_before(columns, a, b, axis), is_before(columns, b, c, axis)
-  claim if is_before(columns, a, b, axis) and is_before(columns, b, c, axis) {
-    is_before(columns, a, c, axis)
-  }
-
-  if axis < columns.size { before_is_transitive(columns, a, b, c, axis + 1) }
-}

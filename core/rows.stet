@@ -1,7 +1,7 @@
 // Entries as a flat list of rows, which is the form that they have on their way into a layout and
 // out of one.
 
-part merging
+part merging, sorting
 
 // There's a column of indexes for each axis. Row `r` has the value `values[r]`.
 pub data Rows<T: Plain> { columns: List<List<Int>>, values: List<T> }
@@ -41,6 +41,10 @@ pub fn Rows.select(self, chosen: [Int]) -> Rows<T> {
   claim result.columns.size == @columns.size and result.values.size == chosen.size
   claim every column in result.columns { column.size == chosen.size }
   claim every i, row in chosen { identical(result.values[i], @values[row]) }
+  claim every axis, column in @columns {
+    every i, row in chosen { result.columns[axis][i] == column[row] }
+  }
+
   claim every at: List<Int> {
     every i, row in chosen { result.is_at(i, at) == @is_at(row, at) }
   }
@@ -62,8 +66,21 @@ pub fn Rows.sorted(self, order: [Int]) -> Rows<T> {
   claim result.columns.size == @columns.size
   claim every column in result.columns { column.size == result.values.size }
   claim every at: List<Int>, value: T { result.holds(at, value) == @holds(at, value) }
+  claim if @has_no_repeats() and every axis in 0..@columns.size { order.has(axis) } {
+    ascends(result.columns_for(order), result.values.size)
+  }
 
-  @select(sorted_rows(@columns, order, @values.size))
+  chosen = sorted_rows(@columns, order, @values.size)
+  sorted = @select(chosen)
+  proof if @has_no_repeats() and every axis in 0..@columns.size { order.has(axis) } {
+    prove every j in 0..@values.size {
+      every i in 0..j { not is_tied(@columns_for(order), i, j) }
+    }
+
+    sorted_rows_ascend(@columns_for(order), @values.size, chosen, sorted.columns_for(order))
+  }
+
+  sorted
 }
 
 pub fn every_axis(rank: Size) -> List<Int> { List.filled_by(rank, axis => axis) }
@@ -76,34 +93,6 @@ pub fn is_order(order: [Int], count: Size) -> Bool {
       every i in 0..j { order[i] != order[j] }
     })
     and every n in 0..count { order.has(n) }
-}
-
-type Keyed { key: Int, row: Int }
-
-// This is a radix sort from the last axis to the first. Each pass takes as many axes as fit in one
-// key, which is usually all of them.
-fn sorted_rows(columns: [List<Int>], order: [Int], count: Size) -> List<Int> {
-  claim is_permutation(result, range_list(0, count))
-
-  var items = List.filled_by(count, row => Keyed { key: 0, row }), bits_used = 0
-  for axis in reverse order {
-    invariant is_permutation(items.map(item => item.row), range_list(0, count))
-
-    column = columns[axis]
-    bits = u64(column.max() else 0).bit_width()
-    if bits == 0 { continue }
-    if bits_used + bits > 63 {
-      items.sort_by_int(item => item.key)
-      for edit item in items { item.key = 0 }
-      bits_used = 0
-    }
-
-    for edit item in items { item.key |= column[item.row] << bits_used }
-    bits_used += bits
-  }
-
-  items.sort_by_int(item => item.key)
-  items.map(item => item.row)
 }
 
 // Calls `decide` with the values that two lists of rows have at each coordinate that's in either,

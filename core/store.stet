@@ -95,6 +95,25 @@ proof fn way_passes_through(levels: [Level], depth: Int, slot: Int, at: [Int]) {
   }
 }
 
+// No two slots have the same coordinate.
+proof fn leaves_differ(levels: [Level], a: Int, b: Int) {
+  require is_nested(levels), 0 <= a < leaf_count(levels), 0 <= b < leaf_count(levels), a != b
+  require every j in 0..levels.size {
+    every i in 0..j { levels[i].axis != levels[j].axis }
+  }
+
+  claim any each in levels {
+    index_on(levels, each.axis, a) != index_on(levels, each.axis, b)
+  }
+
+  if levels.last() is some(last) {
+    level.slots_differ(last, a, b)
+    if last.parent_of(a) != last.parent_of(b) {
+      leaves_differ(levels[..levels.size - 1], last.parent_of(a), last.parent_of(b))
+    }
+  }
+}
+
 // Stores rows that all have different coordinates. The level at each depth is for the axis
 // `order[depth]`, and has the type `kinds[depth]`. `blank` goes in the empty slots, and is never
 // read.
@@ -206,8 +225,21 @@ fn find_leaf(levels: [Level], at: [Int]) -> Int? {
 pub fn Store.unpack(self) -> Rows<T> {
   claim result.columns.size == @levels.size
   claim every at: List<Int>, value: T { result.holds(at, value) == @holds(at, value) }
+  claim result.has_no_repeats()
 
-  @rows_in(@filled.list())
+  leaves = @filled.list()
+  prove every j in 0..leaves.size {
+    every i in 0..j { leaves[i] < leaves[j] }
+  }
+
+  found = @rows_in(leaves)
+  prove every j in 0..leaves.size {
+    every i in 0..j { not rows.is_tied(found.columns, i, j) }
+  } by {
+    leaves_differ(@levels, leaves[i], leaves[j])
+  }
+
+  found
 }
 
 // Returns the entries whose index on an axis is in `from..to`, which has to be within the axis. It
@@ -231,6 +263,11 @@ fn Store.rows_in(self, leaves: [Int]) -> Rows<T> {
   claim every row, slot in leaves { identical(result.values[row], @values[slot]) }
   claim every at: List<Int> {
     every row, slot in leaves { result.is_at(row, at) == is_at(@levels, slot, at) }
+  }
+
+  claim every axis, column in result.columns {
+    column.size == leaves.size
+      and every row, slot in leaves { column[row] == index_on(@levels, axis, slot) }
   }
 
   var columns = List.filled(@levels.size, List<Int>()), slots = copy leaves

@@ -1,0 +1,217 @@
+// Puts rows in order of their indexes on some axes.
+
+part of rows
+
+// The columns for these axes, in this order.
+pub spec fn Rows.columns_for(self, axes: [Int]) -> [List<Int>] {
+  axes.map(axis => @columns.get(axis) else [])
+}
+
+pub spec fn Rows.has_no_repeats(self) -> Bool {
+  every j in 0..@values.size {
+    every i in 0..j { not is_tied(@columns, i, j) }
+  }
+}
+
+// Whether each of `count` rows has a later coordinate than all those above it.
+pub spec fn ascends(columns: [List<Int>], count: Int) -> Bool {
+  every j in 0..count {
+    every i in 0..j { is_before(columns, i, j, 0) }
+  }
+}
+
+pub spec fn is_tied(columns: [List<Int>], a: Int, b: Int) -> Bool {
+  every column in columns { column.get(a) == column.get(b) }
+}
+
+// Compares two rows' coordinates, from this axis on.
+pub spec fn is_before(columns: [List<Int>], a: Int, b: Int, axis: Int) -> Bool {
+  decreases columns.size - axis
+  claim if result { not is_tied(columns, a, b) }
+
+  column = columns.get(axis) else return false
+  x = column.get(a) else return false
+  y = column.get(b) else return false
+  x < y or (x == y and is_before(columns, a, b, axis + 1))
+}
+
+proof fn before_is_transitive(columns: [List<Int>], a: Int, b: Int, c: Int, axis: Int) {
+  decreases columns.size - axis
+
+  about is_before(columns, a, b, axis), is_before(columns, b, c, axis)
+  claim if is_before(columns, a, b, axis) and is_before(columns, b, c, axis) {
+    is_before(columns, a, c, axis)
+  }
+
+  if axis < columns.size { before_is_transitive(columns, a, b, c, axis + 1) }
+}
+
+proof fn before_is_total(columns: [List<Int>], a: Int, b: Int, axis: Int) {
+  require 0 <= axis <= columns.size
+  require every column in columns { 0 <= a < column.size and 0 <= b < column.size }
+  decreases columns.size - axis
+  claim is_before(columns, a, b, axis)
+    or is_before(columns, b, a, axis)
+    or every later in axis..columns.size { columns[later][a] == columns[later][b] }
+
+  if axis < columns.size { before_is_total(columns, a, b, axis + 1) }
+}
+
+// Two rows compare the same way wherever they're moved to.
+proof fn before_is_kept(
+  from: [List<Int>],
+  a: Int,
+  b: Int,
+  to: [List<Int>],
+  c: Int,
+  d: Int,
+  axis: Int,
+) {
+  require from.size == to.size
+  require every n, column in from {
+    column.get(a) == to[n].get(c) and column.get(b) == to[n].get(d)
+  }
+
+  decreases from.size - axis
+  claim is_before(from, a, b, axis) == is_before(to, c, d, axis)
+
+  if axis < from.size { before_is_kept(from, a, b, to, c, d, axis + 1) }
+}
+
+// Sorted rows ascend strictly if no two of them are tied.
+proof fn sorted_rows_ascend(from: [List<Int>], count: Int, chosen: [Int], to: [List<Int>]) {
+  require count >= 0, is_permutation(chosen, range_list(0, count)), from.size == to.size
+  require every column in from { column.size == count }
+  require every j in 0..count {
+    every i in 0..j { not is_tied(from, i, j) }
+  }
+
+  require every j in 0..chosen.size {
+    every i in 0..j { not is_before(from, chosen[j], chosen[i], 0) }
+  }
+
+  require every n, column in from {
+    every i, row in chosen { to[n].get(i) == column.get(row) }
+  }
+
+  claim ascends(to, count)
+
+  permutation_distinct(chosen, range_list(0, count), row => row)
+  prove chosen.size == count and every row in chosen { 0 <= row < count }
+  prove every j in 0..count {
+    every i in 0..j { is_before(to, i, j, 0) }
+  } by {
+    prove not is_tied(from, chosen[i], chosen[j]) by { cases chosen[i] < chosen[j] }
+    before_is_total(from, chosen[i], chosen[j], 0)
+    before_is_kept(from, chosen[i], chosen[j], to, i, j, 0)
+  }
+}
+
+// Rows compare as their coordinates do.
+pub proof fn before_is_less(
+  columns: [List<Int>],
+  a: Int,
+  b: Int,
+  first: [Int],
+  second: [Int],
+  axis: Int,
+) {
+  require 0 <= axis <= columns.size, first.size == columns.size, second.size == columns.size
+  require every n, column in columns { column.get(a) == first[n] and column.get(b) == second[n] }
+  decreases columns.size - axis
+  claim is_before(columns, a, b, axis) == (first[axis..] < second[axis..])
+
+  if axis < columns.size { before_is_less(columns, a, b, first, second, axis + 1) }
+}
+
+type Keyed { key: Int, row: Int }
+
+// This is a radix sort from the last axis to the first. Each pass takes as many axes as fit in one
+// key, which is usually all of them.
+fn sorted_rows(columns: [List<Int>], order: [Int], count: Size) -> List<Int> {
+  require columns.all(column => column.size == count and column.all(index => index >= 0))
+  spec keys = order.map(axis => columns.get(axis) else [])
+  claim is_permutation(result, range_list(0, count))
+  claim every axis in order { 0 <= axis < columns.size }
+  claim every j in 0..result.size {
+    every i in 0..j { not is_before(keys, result[j], result[i], 0) }
+  }
+
+  var items = List.filled_by(count, row => Keyed { key: 0, row }), bits_used = 0
+  for depth, axis in reverse order {
+    invariant is_permutation(items.map(item => item.row), range_list(0, count))
+    invariant every item in items { 0 <= item.row < count }
+    invariant 0 <= bits_used <= 63 and every item in items { 0 <= item.key < 1 << bits_used }
+    invariant keys_agree(keys, items, depth)
+
+    column = columns[axis]
+    bits = u64(column.max() else 0).bit_width()
+    prove every index in column { index < 1 << bits }
+    if bits == 0 { continue }
+    if bits_used + bits > 63 {
+      sort_by_key(edit items)
+      for edit item in items { item.key = 0 }
+      bits_used = 0
+      prove keys_agree(keys, items, depth + 1)
+    }
+
+    extend_keys(edit items, column, bits_used, bits)
+    bits_used += bits
+  }
+
+  sort_by_key(edit items)
+  items.map(item => item.row)
+}
+
+// Whether a stable sort by key would put the items in order of the axes from `depth` on.
+spec fn keys_agree(columns: [List<Int>], items: [Keyed], depth: Int) -> Bool {
+  every j in 0..items.size {
+    every i in 0..j {
+      if items[i].key <= items[j].key {
+        not is_before(columns, items[j].row, items[i].row, depth)
+      } else {
+        not is_before(columns, items[i].row, items[j].row, depth)
+      }
+    }
+  }
+}
+
+fn sort_by_key(edit items: List<Keyed>) {
+  claim is_permutation(items, old items)
+  claim every j in 0..items.size {
+    every i in 0..j {
+      any a in 0..items.size {
+        any b in 0..items.size {
+          (old items)[a] == items[i]
+            and (old items)[b] == items[j]
+            and (items[i].key < items[j].key or (items[i].key == items[j].key and a < b))
+        }
+      }
+    }
+  }
+
+  items.sort_by_int(item => item.key)
+}
+
+// Puts each row's index above the bits that its key already has.
+fn extend_keys(edit items: List<Keyed>, column: [Int], bits_used: Int, bits: Int) {
+  proved require 0 <= bits_used and 0 <= bits and bits_used + bits <= 63
+  proved require every item in items {
+    0 <= item.key < 1 << bits_used and 0 <= item.row < column.size
+  }
+
+  proved require every index in column { 0 <= index < 1 << bits }
+  claim items.size == old items.size
+  claim every i, item in items {
+    item.row == (old items)[i].row and 0 <= item.key < 1 << (bits_used + bits)
+  }
+
+  claim every i, a in old items {
+    every j, b in old items {
+      (items[i].key <= items[j].key)
+        == (column[a.row] < column[b.row] or (column[a.row] == column[b.row] and a.key <= b.key))
+    }
+  }
+
+  for edit item in items { item.key += column[item.row] << bits_used }
+}
