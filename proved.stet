@@ -38,9 +38,17 @@ pub fn build_by_any_merge(builder: Builder<Int>, merge: Merge) -> SparseArray<In
   builder.build_by((earlier, later) => merge.of(earlier, later))
 }
 
-// This has the rest of the claims proved for floats too.
-pub fn use_floats(axes: [Axis], entry: Entry<F64>, order: [Text]) -> List<Entry<F64>> {
-  var builder = Builder<F64>.new(axes)
+// This has the rest of the claims proved for both types too.
+pub fn use_both_types(axes: [Axis], count: Entry<Int>, amount: Entry<F64>, names: [Text]) {
+  use_every_call(axes, count, names)
+  use_every_call(axes, amount, names)
+}
+
+fn use_every_call<T: Value>(axes: [Axis], entry: Entry<T>, names: [Text]) {
+  var builder = Builder<T>.new(axes)
   builder.add(entry.at, entry.value)
-  builder.build().reorder(order).entries()
+  array = builder.build()
+  _ = array.reorder(names).entries()
+  _ = array.slice(names[0], entry.at[0], entry.at[1])
+  _ = array.slice_at(names[0], entry.at[0])
 }

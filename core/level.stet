@@ -70,6 +70,14 @@ pub spec fn Level.leads(self, parent: Int, index: Int, slot: Int) -> Bool {
   0 <= slot < @slot_count and @parent_of(slot) == parent and @index_of(slot) == index
 }
 
+// Whether the level can tell all the indexes in `0..count` apart.
+pub spec fn Level.has_room_for(self, count: Int) -> Bool {
+  match @form {
+    :dense(width) => count <= width
+    :compressed(_) => true
+  }
+}
+
 pub proof fn slots_differ(level: Level, a: Int, b: Int) {
   require 0 <= a < level.slot_count, 0 <= b < level.slot_count, a != b
   claim level.parent_of(a) != level.parent_of(b) or level.index_of(a) != level.index_of(b)
@@ -96,7 +104,7 @@ pub fn build(
   require column.size == parents.size, column.all(index => 0 <= index < width)
   proved require parent_count >= 0 and every parent in parents { 0 <= parent < parent_count }
   claim result.level.axis == axis and result.level.parent_count == parent_count
-  claim result.level.kind() == kind
+  claim result.level.kind() == kind and result.level.has_room_for(width)
   claim result.has_rows(parents, column)
 
   match kind {
@@ -222,8 +230,17 @@ fn Lists.first_from(self, parent: Int, index: Int) -> Int {
 // The slots `start..end`.
 pub data Span { start: Int, end: Int }
 
+pub spec fn Span.has(self, slot: Int) -> Bool { @start <= slot < @end }
+
 // Returns a parent's slots whose indexes are in `from..to`, which has to be within the axis.
 pub fn Level.children_between(self, parent: Int, from: Int, to: Int) -> Span {
+  proved require 0 <= parent < @parent_count and 0 <= from <= to
+  proved require @has_room_for(to)
+  claim 0 <= result.start <= result.end <= @slot_count
+  claim every slot in 0..@slot_count {
+    result.has(slot) == (@parent_of(slot) == parent and from <= @index_of(slot) < to)
+  }
+
   match @form {
     :dense(width) => Span { start: parent * width + from, end: parent * width + to }
     :compressed(lists) => Span {
@@ -235,6 +252,10 @@ pub fn Level.children_between(self, parent: Int, from: Int, to: Int) -> Span {
 
 // Returns all the slots under some parents.
 pub fn Level.children_of(self, parents: Span) -> Span {
+  proved require 0 <= parents.start <= parents.end <= @parent_count
+  claim 0 <= result.start <= result.end <= @slot_count
+  claim every slot in 0..@slot_count { result.has(slot) == parents.has(@parent_of(slot)) }
+
   match @form {
     :dense(width) => Span { start: parents.start * width, end: parents.end * width }
     :compressed(lists) => Span {

@@ -60,6 +60,45 @@ pub fn Rows.with_axes(take self, axes: [Int]) -> Rows<T> {
   Rows { columns: axes.map(axis => @columns[axis]), values: @values }
 }
 
+// Makes `first` the index 0 of an axis.
+pub fn Rows.renumber(edit self, axis: Size, first: Int) {
+  claim @columns.size == old @columns.size and axis < @columns.size
+  claim every at: List<Int>, value: T {
+    @holds(at, value)
+      == (at.get(axis) is some(index)
+        and (old self).holds(at.with_item_at(axis, index + first), value))
+  }
+
+  spec before = self
+  @columns[axis] = @columns[axis].map(index => index - first)
+  prove every at: List<Int> {
+    every row in 0..@values.size {
+      @is_at(row, at)
+        == (at.get(axis) is some(index) and before.is_at(row, at.with_item_at(axis, index + first)))
+    }
+  }
+}
+
+// Removes an axis on which every row has this index.
+pub fn Rows.drop_axis(edit self, axis: Size, index: ProofOnly<Int>) {
+  proved require axis < @columns.size
+    and every row in 0..@values.size { @columns[axis].get(row) == index }
+  claim @columns.size == old @columns.size - 1
+  claim every at: List<Int>, value: T {
+    @holds(at, value)
+      == (at.size == @columns.size and (old self).holds(at[..axis] + [index] + at[axis..], value))
+  }
+
+  spec before = self
+  _ = @columns.remove(axis)
+  prove every at: List<Int> {
+    every row in 0..@values.size {
+      @is_at(row, at)
+        == (at.size == @columns.size and before.is_at(row, at[..axis] + [index] + at[axis..]))
+    }
+  }
+}
+
 // Returns the rows sorted by these axes, with the first as the most significant. Rows that tie stay
 // in order.
 pub fn Rows.sorted(self, order: [Int]) -> Rows<T> {

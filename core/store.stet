@@ -1,7 +1,7 @@
 // Entries stored as nested levels.
 
 import bitset { BitSet }
-import ./level { Level }
+import ./level { Level, Span }
 import ./rows { Rows, is_order }
 import ./sizes { Kind, ValueBytes }
 
@@ -20,6 +20,10 @@ pub spec fn Store.holds(self, at: [Int], value: T) -> Bool {
   any slot in 0..@values.size {
     @filled.has(slot) and is_at(@levels, slot, at) and identical(@values[slot], value)
   }
+}
+
+pub spec fn Store.has_room_for(self, axis_sizes: [Int]) -> Bool {
+  every each in @levels { each.has_room_for(axis_sizes.get(each.axis) else 0) }
 }
 
 spec fn leaf_count(levels: [Level]) -> Int {
@@ -114,6 +118,24 @@ proof fn leaves_differ(levels: [Level], a: Int, b: Int) {
   }
 }
 
+// The slot of `levels[depth]` that a slot in the last level is under.
+spec fn ancestor(levels: [Level], depth: Size, slot: Int) -> Int {
+  if levels.size <= depth + 1 { return slot }
+  ancestor(levels[..levels.size - 1], depth, levels[levels.size - 1].parent_of(slot))
+}
+
+proof fn ancestor_has_index(levels: [Level], depth: Size, slot: Int) {
+  require is_nested(levels), depth < levels.size, 0 <= slot < leaf_count(levels)
+  require every later in depth + 1..levels.size { levels[later].axis != levels[depth].axis }
+  claim 0 <= ancestor(levels, depth, slot) < levels[depth].slot_count
+  claim index_on(levels, levels[depth].axis, slot)
+    == levels[depth].index_of(ancestor(levels, depth, slot))
+
+  if depth + 1 < levels.size {
+    ancestor_has_index(levels[..levels.size - 1], depth, levels[levels.size - 1].parent_of(slot))
+  }
+}
+
 // Stores rows that all have different coordinates. The level at each depth is for the axis
 // `order[depth]`, and has the type `kinds[depth]`. `blank` goes in the empty slots, and is never
 // read.
@@ -125,7 +147,7 @@ pub fn Store.pack(
   blank: T,
 ) -> Store<T> {
   require is_order(order, given.columns.size)
-  claim result.levels.size == order.size
+  claim result.levels.size == order.size and result.has_room_for(axis_sizes)
   claim every depth, each in result.levels {
     each.axis == order[depth] and each.kind() == kinds[depth]
   }
@@ -137,6 +159,7 @@ pub fn Store.pack(
   for depth, axis in order {
     invariant levels.size == depth
       and every i in 0..depth { levels[i].axis == order[i] and levels[i].kind() == kinds[i] }
+    invariant every each in levels { each.has_room_for(axis_sizes.get(each.axis) else 0) }
     invariant is_nested(levels) and slot_count == leaf_count(levels)
     invariant slots.size == sorted.values.size and every slot in slots { 0 <= slot < slot_count }
     invariant every row, slot in slots {
@@ -245,16 +268,120 @@ pub fn Store.unpack(self) -> Rows<T> {
 // Returns the entries whose index on an axis is in `from..to`, which has to be within the axis. It
 // looks at each slot above that axis's level, but at nothing below it that's outside the range.
 pub fn Store.unpack_between(self, axis: Int, from: Int, to: Int) -> Rows<T> {
-  depth = @levels.find_where(each => each.axis == axis) else panic("each axis has a level")
-  parent_count = if depth == 0 { 1 } else { @levels[depth - 1].slot_count }
-  var leaves = List<Int>()
-  for parent in 0..parent_count {
-    var span = @levels[depth].children_between(parent, from, to)
-    for lower in @levels[depth + 1..] { span = lower.children_of(span) }
-    @filled.each_in(span.start, span.end, slot => leaves.push(slot))
+  proved require 0 <= from <= to
+  proved require every each in @levels {
+    if each.axis == axis { each.has_room_for(to) }
   }
 
-  @rows_in(leaves)
+  claim result.columns.size == @levels.size
+  claim 0 <= axis < @levels.size and every row in 0..result.values.size {
+    result.columns[axis].get(row) is some(index) and from <= index < to
+  }
+
+  claim every at: List<Int>, value: T {
+    result.holds(at, value)
+      == (@holds(at, value) and at.get(axis) is some(index) and from <= index < to)
+  }
+
+  @rows_in(leaves_between(@levels, @filled, axis, from, to))
+}
+
+fn leaves_between(levels: [Level], filled: BitSet, axis: Int, from: Int, to: Int) -> List<Int> {
+  proved require is_nested(levels) and has_each_axis_once(levels) and 0 <= from <= to
+  proved require every each in levels {
+    if each.axis == axis { each.has_room_for(to) }
+  }
+
+  claim 0 <= axis < levels.size
+  claim every leaf: Int {
+    result.has(leaf)
+      == (0 <= leaf < leaf_count(levels)
+        and filled.has(leaf)
+        and from <= index_on(levels, axis, leaf) < to)
+  }
+
+  depth = levels.find_where(each => each.axis == axis) else panic("each axis has a level")
+  sliced = levels[depth]
+  prove every leaf in 0..leaf_count(levels) {
+    0 <= ancestor(levels, depth, leaf) < sliced.slot_count
+      and index_on(levels, axis, leaf) == sliced.index_of(ancestor(levels, depth, leaf))
+  } by {
+    ancestor_has_index(levels, depth, leaf)
+  }
+
+  var leaves = List<Int>(), gap = Span { start: 0, end: 0 }
+  for parent in 0..sliced.parent_count {
+    invariant is_gap(filled, gap)
+    invariant every leaf: Int {
+      leaves.has(leaf)
+        == (0 <= leaf < leaf_count(levels)
+          and filled.has(leaf)
+          and from <= index_on(levels, axis, leaf) < to
+          and sliced.parent_of(ancestor(levels, depth, leaf)) < parent)
+    }
+
+    span = leaves_under(levels, depth, sliced.children_between(parent, from, to))
+    add_filled(edit leaves, filled, span, edit gap)
+  }
+
+  leaves
+}
+
+// Returns the slots of the last level that are under some slots of `levels[depth]`.
+fn leaves_under(levels: [Level], depth: Size, top: Span) -> Span {
+  proved require is_nested(levels) and depth < levels.size
+  proved require 0 <= top.start <= top.end <= levels[depth].slot_count
+  claim 0 <= result.start <= result.end <= leaf_count(levels)
+  claim every leaf in 0..leaf_count(levels) {
+    result.has(leaf) == top.has(ancestor(levels, depth, leaf))
+  }
+
+  var span = top
+  for lower in depth + 1..levels.size {
+    invariant 0 <= span.start <= span.end <= levels[lower - 1].slot_count
+    invariant every slot in 0..levels[lower - 1].slot_count {
+      span.has(slot) == top.has(ancestor(levels[..lower], depth, slot))
+    }
+
+    span = levels[lower].children_of(span)
+  }
+
+  span
+}
+
+// Adds the filled slots of a span to a list. A search may run far past the span, so `gap` keeps
+// what it found for the next call, and no empty stretch is searched twice.
+fn add_filled(edit leaves: List<Int>, filled: BitSet, span: Span, edit gap: Span) {
+  proved require is_gap(filled, gap)
+  claim is_gap(filled, gap)
+  claim every leaf: Int {
+    leaves.has(leaf) == ((old leaves).has(leaf) or (span.has(leaf) and filled.has(leaf)))
+  }
+
+  var slot = span.start
+  while slot < span.end {
+    decreases span.end - slot
+    invariant span.start <= slot and is_gap(filled, gap)
+    invariant every leaf: Int {
+      leaves.has(leaf)
+        == ((old leaves).has(leaf) or (span.has(leaf) and leaf < slot and filled.has(leaf)))
+    }
+
+    if filled.has(slot) {
+      leaves.push(slot)
+      slot += 1
+    } else {
+      if not (gap.start <= slot < gap.end) {
+        gap = Span { start: slot, end: filled.first_from(slot) else Int.max_value() }
+      }
+
+      slot = gap.end
+    }
+  }
+}
+
+spec fn is_gap(filled: BitSet, gap: Span) -> Bool {
+  every slot in gap.start..gap.end { not filled.has(slot) }
 }
 
 // Returns the entries in these slots of the last level, by climbing from them to the root.
