@@ -173,10 +173,7 @@ pub fn SparseArray.entries(self) -> List<Entry<T>> {
   }
 
   sorted = @sorted_rows()
-  listed = List.filled_by(sorted.values.size, row => {
-    Entry { at: sorted.coordinate(row), value: sorted.values[row] }
-  })
-
+  listed = list_of(sorted)
   prove every j in 0..listed.size {
     every i in 0..j { listed[i].at < listed[j].at }
   } by {
@@ -184,6 +181,20 @@ pub fn SparseArray.entries(self) -> List<Entry<T>> {
   }
 
   listed
+}
+
+fn list_of<T: Value>(given: Rows<T>) -> List<Entry<T>> {
+  claim is_list_of(result, given)
+
+  List.filled_by(given.values.size, row => {
+    Entry { at: given.coordinate(row), value: given.values[row] }
+  })
+}
+
+spec fn is_list_of<T: Value>(entries: [Entry<T>], given: Rows<T>) -> Bool {
+  entries.size == given.values.size and every row, entry in entries {
+    given.is_at(row, entry.at) and identical(entry.value, given.values[row])
+  }
 }
 
 fn SparseArray.sorted_rows(self) -> Rows<T> {
@@ -313,15 +324,83 @@ pub fn SparseArray.slice_at(self, name: Str, index: Int) -> SparseArray<T> fails
 // Adds up the values along some axes, which the result doesn't have. Values are added in order of
 // their coordinates, so that rounding and overflow don't depend on the layout.
 pub fn SparseArray.sum_over(self, names: [Text]) -> SparseArray<T> fails Problem {
-  summed = axis_list.numbers_of(@axes, names)
-  kept = rows.every_axis(@axes.size).filter(number => not summed.has(number))
-  arrange(kept.map(number => @axes[number]), @sorted_rows().with_axes(kept).merged(values.add))
+  spec left = range_list(0, @axes.size).filter(number => not names.has(@axes[number].name))
+  claim if succeeds { result.axes == left.map(number => @axes[number]) }
+  claim if succeeds and @entries() returns listed {
+    every at: List<Int>, value: T {
+      result.holds(at, value)
+        == identical(rows.folded(values_under(listed, left, at), values.add), some(value))
+    }
+  }
+
+  claim if @entries() returns listed {
+    succeeds
+      == (axis_list.are_different_axes(@axes, names)
+        and every at: List<Int> { rows.can_fold(values_under(listed, left, at), values.add) })
+  }
+
+  _ = axis_list.numbers_of(@axes, names)
+  kept = rows.every_axis(@axes.size).filter(number => not names.has(@axes[number].name))
+  prove rows.every_axis(@axes.size) == range_list(0, @axes.size)
+  prove kept == left
+  projected = @sorted_rows().with_axes(kept)
+  proof if @entries() returns listed {
+    prove is_list_of(listed, @sorted_rows())
+    prove every at: List<Int> {
+      identical(projected.values_at(at, projected.values.size), values_under(listed, kept, at))
+    } by {
+      prove every row, entry in listed { projected.is_at(row, at) == entry.is_under(kept, at) }
+      rows_have_values_under(projected, listed, kept, at, listed.size)
+    }
+  }
+
+  arrange(kept.map(number => @axes[number]), projected.merged(values.add))
+}
+
+// For claims: the values, in order, of the entries that have the indexes `at` on these axes.
+pub spec fn values_under<T: Value>(entries: [Entry<T>], axes: [Int], at: [Int]) -> [T] {
+  entries.filter(entry => entry.is_under(axes, at)).map(entry => entry.value)
+}
+
+pub spec fn Entry.is_under(self, axes: [Int], at: [Int]) -> Bool {
+  at.size == axes.size and every i, axis in axes { @at.get(axis) == at[i] }
+}
+
+proof fn rows_have_values_under<T: Value>(
+  given: Rows<T>,
+  entries: [Entry<T>],
+  axes: [Int],
+  at: [Int],
+  count: Int,
+) {
+  require 0 <= count <= entries.size, given.values.size == entries.size
+  require every row, entry in entries {
+    identical(given.values[row], entry.value) and given.is_at(row, at) == entry.is_under(axes, at)
+  }
+
+  decreases count
+  claim identical(given.values_at(at, count), values_under(entries[..count], axes, at))
+
+  if count > 0 { rows_have_values_under(given, entries, axes, at, count - 1) }
 }
 
 // Adds up all the values, in order of their coordinates.
 pub fn SparseArray.total(self) -> T fails Problem {
+  claim if @entries() returns listed {
+    sum = rows.folded([T.zero] + listed.map(entry => entry.value), values.add)
+    if succeeds { identical(sum, some(result)) } else { sum is none }
+  }
+
+  in_order = @sorted_rows().values
+  prove if @entries() returns listed { identical(in_order, listed.map(entry => entry.value)) }
   var total = T.zero
-  for value in @sorted_rows().values { total = values.add(total, value) }
+  for done, value in in_order {
+    invariant identical(rows.folded([T.zero] + in_order[..done], values.add), some(total))
+
+    proof rows.failure_is_final([T.zero] + in_order, done + 2, values.add)
+    total = values.add(total, value)
+  }
+
   total
 }
 

@@ -51,4 +51,5 @@ fn use_every_call<T: Value>(axes: [Axis], entry: Entry<T>, names: [Text]) {
   _ = array.reorder(names).entries()
   _ = array.slice(names[0], entry.at[0], entry.at[1])
   _ = array.slice_at(names[0], entry.at[0])
+  _ = array.sum_over(names).total()
 }

@@ -39,15 +39,26 @@ pub fn number_of(axes: [Axis], name: Str) -> Int fails Problem {
   axes.find_where(axis => axis.name == name) else fail :unknown_axis(name)
 }
 
+pub spec fn are_different_axes(axes: [Axis], names: [Text]) -> Bool {
+  names.all_distinct(name => name) and every name in names {
+    any axis in axes { axis.name == name }
+  }
+}
+
 // Returns the numbers of some different axes.
 pub fn numbers_of(axes: [Axis], names: [Text]) -> List<Int> fails Problem {
+  claim succeeds == are_different_axes(axes, names)
   claim if succeeds {
     result.size == names.size
       and every i, number in result { 0 <= number < axes.size and axes[number].name == names[i] }
   }
 
   var numbers = List<Int>()
-  for name in names {
+  for done, name in names {
+    invariant numbers.size == done
+      and every i in 0..done { axes.find_where(axis => axis.name == names[i]) == numbers[i] }
+    invariant names[..done].all_distinct(each => each)
+
     number = number_of(axes, name)
     if numbers.has(number) { fail :repeated_axis(name) }
     numbers.push(number)

@@ -13,6 +13,8 @@ pub fn Rows.merged<T: Plain, E>(self, merge: fn(T, T) -> T fails E) -> Rows<T> f
     }
   }
 
+  claim succeeds == every at: List<Int> { can_fold(@values_at(at, @values.size), merge) }
+
   groups = group_rows(@columns, @values.size)
   var so_far = List<T?>.filled(groups.members.size, none)
   for row, value in @values {
@@ -30,6 +32,9 @@ pub fn Rows.merged<T: Plain, E>(self, merge: fn(T, T) -> T fails E) -> Rows<T> f
     }
 
     group = groups.group_of[row]
+    spec here = @columns.map(column => column.get(row) else 0)
+    prove @is_at(row, here) and @is_at(groups.members[group], here)
+    proof failure_at_is_final(self, here, row + 1, @values.size, merge)
     so_far[group] = if so_far[group] is some(earlier) { merge(earlier, value) } else { value }
   }
 
@@ -53,6 +58,35 @@ pub spec fn folded<T: Exact, E>(values: [T], merge: fn(T, T) -> T fails E) -> T?
   last = try values.last()
   if values.size == 1 { return last }
   merge(try folded(values[..values.size - 1], merge), last) catch _ { return none }
+}
+
+// Whether no merge fails on the way through these values.
+pub spec fn can_fold<T: Exact, E>(values: [T], merge: fn(T, T) -> T fails E) -> Bool {
+  values.size == 0 or folded(values, merge) is not none
+}
+
+// Once a merge has failed, no later value gives an answer.
+pub proof fn failure_is_final<T: Exact, E>(values: [T], count: Int, merge: fn(T, T) -> T fails E) {
+  require 0 < count <= values.size
+  claim if folded(values[..count], merge) is none { folded(values, merge) is none }
+
+  if count < values.size { failure_is_final(values[..values.size - 1], count, merge) }
+}
+
+proof fn failure_at_is_final<T: Plain, E>(
+  given: Rows<T>,
+  at: [Int],
+  done: Int,
+  count: Int,
+  merge: fn(T, T) -> T fails E,
+) {
+  require 0 <= done <= count <= given.values.size
+  decreases count
+  claim if can_fold(given.values_at(at, count), merge) {
+    can_fold(given.values_at(at, done), merge)
+  }
+
+  if done < count { failure_at_is_final(given, at, done, count - 1, merge) }
 }
 
 // Rows with the same coordinate form a group. `members` has one row from each group, in order of
