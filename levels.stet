@@ -95,6 +95,9 @@ pub type SparseArray<T: Value> { pub readonly axes: List<Axis>, store: Store<T> 
 // For claims: whether there's an entry with this coordinate and value.
 pub spec fn SparseArray.holds(self, at: [Int], value: T) -> Bool { @store.holds(at, value) }
 
+// For claims: the value of the entry with this coordinate, if there is one.
+pub spec fn SparseArray.value_at(self, at: [Int]) -> T? { @store.value_at(at) }
+
 // There's an entry just where values were added, and it's those values merged in order.
 pub spec fn SparseArray.is_built_from<T: Value, E>(
   self,
@@ -153,8 +156,14 @@ pub fn SparseArray.get(self, at: [Int]) -> T? fails Problem {
     every value: T { identical(result, some(value)) == @holds(at, value) }
   }
 
+  claim if succeeds { identical(result, @value_at(at)) }
+
   axis_list.check_coordinate(@axes, at)
-  @store.get(at)
+  proof store.value_is_held(@store, at)
+  prove if @value_at(at) is some(value) { @holds(at, value) }
+  found = @store.get(at)
+  prove if found is some(value) { @holds(at, value) }
+  found
 }
 
 pub fn SparseArray.entry_count(self) -> Size { @store.entry_count() }
@@ -412,14 +421,90 @@ pub fn SparseArray.combine<T: Value, Other: Value, Out: Value, E>(
   other: SparseArray<Other>,
   decide: fn(T?, Other?) -> Out? fails E,
 ) -> SparseArray<Out> fails Problem | E {
+  claim if succeeds { result.is_combined_from(self, other, decide) }
+
   order = axis_list.match_up(@axes, other.axes)
-  theirs = other.store.unpack().sorted(order).with_axes(order)
-  arrange(@axes, rows.combine(@sorted_rows(), theirs, decide))
+  ours = @sorted_rows()
+  theirs = other.rows_by(order)
+  prove every at: List<Int> { identical(ours.value_at(at), @value_at(at)) } by {
+    same_value(ours, at, self, at)
+  }
+
+  prove every at: List<Int>, there: List<Int> {
+    if axis_list.is_same_cell(@axes, at, other.axes, there) {
+      identical(theirs.value_at(at), other.value_at(there))
+    }
+  } by {
+    prove at == order.map(axis => there[axis])
+    same_value(theirs, at, other, there)
+  }
+
+  arrange(@axes, rows.combine(ours, theirs, decide))
+}
+
+// For claims: each cell has what `decide` makes of the two arrays' values in that cell.
+pub spec fn SparseArray.is_combined_from<T: Value, A: Value, B: Value, E>(
+  self,
+  ours: SparseArray<A>,
+  theirs: SparseArray<B>,
+  decide: fn(A?, B?) -> T? fails E,
+) -> Bool {
+  @axes == ours.axes and every at: List<Int>, there: List<Int>, value: T {
+    if axis_list.is_same_cell(ours.axes, at, theirs.axes, there) {
+      rows.can_decide(ours.value_at(at), theirs.value_at(there), decide)
+        and @holds(at, value)
+          == identical(rows.decided(ours.value_at(at), theirs.value_at(there), decide), some(value))
+    }
+  }
+}
+
+proof fn same_value<T: Value>(given: Rows<T>, at: [Int], array: SparseArray<T>, there: [Int]) {
+  require every value: T { given.holds(at, value) == array.holds(there, value) }
+  claim identical(given.value_at(at), array.value_at(there))
+
+  store.value_is_held(array.store, there)
+  prove if array.value_at(there) is some(value) {
+    array.holds(there, value) and given.holds(at, value)
+  }
+
+  prove if given.value_at(at) is some(value) {
+    given.holds(at, value) and array.holds(there, value)
+  }
+
+  prove if given.value_at(at) is some(value) {
+    given.holds(at, value)
+  } else {
+    every value: T { not given.holds(at, value) }
+  }
+}
+
+// Returns the entries as they'd be if the axes had been declared in this order, sorted.
+fn SparseArray.rows_by(self, order: [Int]) -> Rows<T> {
+  proved require rows.is_order(order, @axes.size)
+  claim result.columns.size == @axes.size and result.is_even()
+  claim rows.ascends(result.columns, result.values.size)
+  claim every at: List<Int>, there: List<Int>, value: T {
+    if there.size == @axes.size and at == order.map(axis => there[axis]) {
+      result.holds(at, value) == @holds(there, value)
+    }
+  }
+
+  sorted = @store.unpack().sorted(order)
+  spec before = sorted
+  turned = sorted.with_axes(order)
+  prove turned.columns == before.columns_for(order)
+  prove every at: List<Int>, there: List<Int> {
+    if there.size == @axes.size and at == order.map(axis => there[axis]) {
+      every row in 0..turned.values.size { turned.is_at(row, at) == before.is_at(row, there) }
+    }
+  }
+
+  turned
 }
 
 // Adds two arrays that have the same axes. The result has an entry wherever either of them does.
 pub fn SparseArray.plus(self, other: SparseArray<T>) -> SparseArray<T> fails Problem {
-  @combine(other, (ours, theirs) => {
-    some(values.add(ours else return theirs, theirs else return ours))
-  })
+  claim if succeeds { result.is_combined_from(self, other, values.add_present) }
+
+  @combine(other, values.add_present)
 }

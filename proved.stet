@@ -38,6 +38,16 @@ pub fn build_by_any_merge(builder: Builder<Int>, merge: Merge) -> SparseArray<In
   builder.build_by((earlier, later) => merge.of(earlier, later))
 }
 
+pub data Decide { of: fn(Int?, F64?) -> Int? }
+
+pub fn combine_by_any_rule(
+  counts: SparseArray<Int>,
+  amounts: SparseArray<F64>,
+  decide: Decide,
+) -> SparseArray<Int> {
+  counts.combine(amounts, (count, amount) => decide.of(count, amount))
+}
+
 // This has the rest of the claims proved for both types too.
 pub fn use_both_types(axes: [Axis], count: Entry<Int>, amount: Entry<F64>, names: [Text]) {
   use_every_call(axes, count, names)
@@ -52,4 +62,5 @@ fn use_every_call<T: Value>(axes: [Axis], entry: Entry<T>, names: [Text]) {
   _ = array.slice(names[0], entry.at[0], entry.at[1])
   _ = array.slice_at(names[0], entry.at[0])
   _ = array.sum_over(names).total()
+  _ = array.plus(array)
 }

@@ -1,6 +1,7 @@
 // An array's axes, and the checks on the names and indexes that callers give.
 
 import ./problem { Problem }
+import ./rows
 
 // The indexes on an axis are `0..size`.
 pub data Axis { name: Text, size: Int }
@@ -48,6 +49,7 @@ pub spec fn are_different_axes(axes: [Axis], names: [Text]) -> Bool {
 // Returns the numbers of some different axes.
 pub fn numbers_of(axes: [Axis], names: [Text]) -> List<Int> fails Problem {
   claim succeeds == are_different_axes(axes, names)
+  claim if succeeds { result.all_distinct(number => number) }
   claim if succeeds {
     result.size == names.size
       and every i, number in result { 0 <= number < axes.size and axes[number].name == names[i] }
@@ -69,16 +71,38 @@ pub fn numbers_of(axes: [Axis], names: [Text]) -> List<Int> fails Problem {
 
 // The same, for names that have to include every axis.
 pub fn order_of(axes: [Axis], names: [Text]) -> List<Int> fails Problem {
+  claim if succeeds { rows.is_order(result, axes.size) }
+  claim if succeeds {
+    result.size == names.size and every i, number in result { axes[number].name == names[i] }
+  }
+
   order = numbers_of(axes, names)
   for number, axis in axes {
     if not order.has(number) { fail :missing_axis(axis.name) }
   }
 
+  proof pigeonhole_in_range(order, number => number, 0, axes.size)
+  proof pigeonhole(range_list(0, axes.size), number => number, order)
   order
+}
+
+// Whether two coordinates have the same index on each axis of the same name.
+pub spec fn is_same_cell(ours: [Axis], here: [Int], theirs: [Axis], there: [Int]) -> Bool {
+  here.size == ours.size and there.size == theirs.size and every i, axis in ours {
+    every j, other in theirs {
+      if axis.name == other.name { here[i] == there[j] }
+    }
+  }
 }
 
 // Returns where each of `ours` is among `theirs`, which have to be the same axes in some order.
 pub fn match_up(ours: [Axis], theirs: [Axis]) -> List<Int> fails Problem {
+  claim if succeeds {
+    ours.size == theirs.size
+      and rows.is_order(result, theirs.size)
+      and every i, axis in ours { theirs[result[i]] == axis }
+  }
+
   order = order_of(theirs, ours.map(axis => axis.name))
   for number, axis in ours {
     if theirs[order[number]].size != axis.size { fail :different_size(axis.name) }

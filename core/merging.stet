@@ -32,7 +32,7 @@ pub fn Rows.merged<T: Plain, E>(self, merge: fn(T, T) -> T fails E) -> Rows<T> f
     }
 
     group = groups.group_of[row]
-    spec here = @columns.map(column => column.get(row) else 0)
+    spec here = @at(row)
     prove @is_at(row, here) and @is_at(groups.members[group], here)
     proof failure_at_is_final(self, here, row + 1, @values.size, merge)
     so_far[group] = if so_far[group] is some(earlier) { merge(earlier, value) } else { value }

@@ -1,7 +1,7 @@
 // Entries as a flat list of rows, which is the form that they have on their way into a layout and
 // out of one.
 
-part merging, sorting
+part combining, merging, sorting
 
 // There's a column of indexes for each axis. Row `r` has the value `values[r]`.
 pub data Rows<T: Plain> { columns: List<List<Int>>, values: List<T> }
@@ -14,6 +14,17 @@ pub spec fn Rows.is_at(self, row: Int, at: [Int]) -> Bool {
 pub spec fn Rows.holds(self, at: [Int], value: T) -> Bool {
   any row in 0..@values.size { @is_at(row, at) and identical(@values[row], value) }
 }
+
+// The value of the first row with this coordinate, if there is one.
+pub spec fn Rows.value_at(self, at: [Int]) -> T? {
+  @values[try range_list(0, @values.size).find_where(row => @is_at(row, at))]
+}
+
+pub spec fn Rows.is_even(self) -> Bool {
+  every column in @columns { column.size == @values.size }
+}
+
+pub spec fn Rows.at(self, row: Int) -> [Int] { @columns.map(column => column.get(row) else 0) }
 
 pub fn Rows.new(rank: Size) -> Rows<T> {
   Rows { columns: List.filled(rank, List<Int>()), values: [] }
@@ -132,52 +143,4 @@ pub fn is_order(order: [Int], count: Size) -> Bool {
       every i in 0..j { order[i] != order[j] }
     })
     and every n in 0..count { order.has(n) }
-}
-
-// Calls `decide` with the values that two lists of rows have at each coordinate that's in either,
-// and keeps the answers that aren't none. Both have to be in order of coordinates, with no
-// duplicates.
-pub fn combine<A: Plain, B: Plain, C: Plain, E>(
-  left: Rows<A>,
-  right: Rows<B>,
-  decide: fn(A?, B?) -> C? fails E,
-) -> Rows<C> fails E {
-  var combined = Rows<C>.new(left.columns.size), l = 0, r = 0
-  while l < left.values.size or r < right.values.size {
-    decreases left.values.size - l + right.values.size - r
-
-    side = next_side(left, l, right, r)
-    in_left = side != :right
-    in_right = side != :left
-    answer = decide(
-      if in_left { left.values[l] } else { none },
-      if in_right { right.values[r] } else { none },
-    )
-    if answer is some(value) {
-      for axis, edit column in combined.columns {
-        column.push(if in_left { left.columns[axis][l] } else { right.columns[axis][r] })
-      }
-
-      combined.values.push(value)
-    }
-
-    if in_left { l += 1 }
-    if in_right { r += 1 }
-  }
-
-  combined
-}
-
-type Side = left | right | both
-
-// Says which of two rows has the earlier coordinate. One of them may be past the end of its list.
-fn next_side<A: Plain, B: Plain>(left: Rows<A>, l: Int, right: Rows<B>, r: Int) -> Side {
-  if r == right.values.size { return :left }
-  if l == left.values.size { return :right }
-  for axis, column in left.columns {
-    if column[l] < right.columns[axis][r] { return :left }
-    if column[l] > right.columns[axis][r] { return :right }
-  }
-
-  :both
 }

@@ -22,6 +22,30 @@ pub spec fn Store.holds(self, at: [Int], value: T) -> Bool {
   }
 }
 
+// The same as a lookup, which gives none where there's no entry.
+pub spec fn Store.value_at(self, at: [Int]) -> T? {
+  @values[
+    try range_list(0, @values.size)
+      .find_where(slot => @filled.has(slot) and is_at(@levels, slot, at))
+  ]
+}
+
+pub proof fn value_is_held<T: Plain>(store: Store<T>, at: [Int]) {
+  claim every value: T {
+    store.holds(at, value) == identical(store.value_at(at), some(value))
+  }
+
+  prove every a in 0..store.values.size {
+    every b in 0..store.values.size {
+      if a != b {
+        not (is_at(store.levels, a, at) and is_at(store.levels, b, at))
+      }
+    }
+  } by {
+    leaves_differ(store.levels, a, b)
+  }
+}
+
 pub spec fn Store.has_room_for(self, axis_sizes: [Int]) -> Bool {
   every each in @levels { each.has_room_for(axis_sizes.get(each.axis) else 0) }
 }

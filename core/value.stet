@@ -41,3 +41,18 @@ pub F64 is Value {
 }
 
 pub fn add<T: Value>(a: T, b: T) -> T fails Problem { a.plus(b) else fail :overflow }
+
+// Adds two values, or returns the only one that's there.
+pub fn add_present<T: Value>(a: T?, b: T?) -> T? fails Problem {
+  claim if a is some(first) and b is some(second) {
+    if succeeds {
+      result is not none and identical(result, first.plus(second))
+    } else {
+      first.plus(second) is none
+    }
+  } else {
+    succeeds and identical(result, a else b)
+  }
+
+  some(add(a else return b, b else return a))
+}

@@ -1,0 +1,195 @@
+// Combines two lists of rows, by walking through both in order of coordinates.
+
+part of rows
+
+// Calls `decide` with the values that two lists of rows have at each coordinate that's in either,
+// and keeps the answers that aren't none.
+pub fn combine<A: Plain, B: Plain, C: Plain, E>(
+  left: Rows<A>,
+  right: Rows<B>,
+  decide: fn(A?, B?) -> C? fails E,
+) -> Rows<C> fails E {
+  proved require left.is_even() and right.is_even() and left.columns.size == right.columns.size
+  proved require ascends(left.columns, left.values.size)
+    and ascends(right.columns, right.values.size)
+  claim if succeeds { result.columns.size == left.columns.size }
+  claim if succeeds {
+    every at: List<Int>, value: C {
+      result.holds(at, value)
+        == identical(decided(left.value_at(at), right.value_at(at), decide), some(value))
+    }
+  }
+
+  claim succeeds
+    == every at: List<Int> { can_decide(left.value_at(at), right.value_at(at), decide) }
+
+  proof coordinates_ascend(left)
+  proof coordinates_ascend(right)
+  var combined = Rows<C>.new(left.columns.size), l = 0, r = 0
+  while l < left.values.size or r < right.values.size {
+    decreases left.values.size - l + right.values.size - r
+    invariant 0 <= l <= left.values.size and 0 <= r <= right.values.size
+    invariant combined.columns.size == left.columns.size and combined.is_even()
+    invariant is_ahead(left, l, right, r) and is_ahead(right, r, left, l)
+    invariant every at: List<Int>, value: C {
+      combined.holds(at, value)
+        == ((left.has_among(l, at) or right.has_among(r, at))
+          and identical(decided(left.value_at(at), right.value_at(at), decide), some(value)))
+    }
+
+    invariant every at: List<Int> {
+      if left.has_among(l, at) or right.has_among(r, at) {
+        can_decide(left.value_at(at), right.value_at(at), decide)
+      }
+    }
+
+    side = next_side(left, l, right, r)
+    in_left = side != :right
+    in_right = side != :left
+    ours: A? = if in_left { left.values[l] } else { none }
+    theirs: B? = if in_right { right.values[r] } else { none }
+    spec here = if in_left { left.at(l) } else { right.at(r) }
+    proof step_is_sound(left, l, right, r, in_left, in_right)
+    proof step_is_sound(right, r, left, l, in_right, in_left)
+    prove identical(ours, left.value_at(here)) and identical(theirs, right.value_at(here))
+    if decide(ours, theirs) is some(value) {
+      if in_left {
+        combined.push_row(left.columns, l, value)
+      } else {
+        combined.push_row(right.columns, r, value)
+      }
+    }
+
+    if in_left { l += 1 }
+    if in_right { r += 1 }
+  }
+
+  combined
+}
+
+// What a combination has where the two sides have these values. It's none if `decide` fails.
+pub spec fn decided<A: Exact, B: Exact, C: Exact, E>(
+  ours: A?,
+  theirs: B?,
+  decide: fn(A?, B?) -> C? fails E,
+) -> C? {
+  if ours is none and theirs is none { return none }
+  decide(ours, theirs) catch _ { return none }
+}
+
+pub spec fn can_decide<A: Exact, B: Exact, C: Exact, E>(
+  ours: A?,
+  theirs: B?,
+  decide: fn(A?, B?) -> C? fails E,
+) -> Bool {
+  (ours is none and theirs is none) or decide(ours, theirs) succeeds
+}
+
+// Adds a row that has the same coordinate as one in other columns.
+fn Rows.push_row(edit self, from: [List<Int>], row: Int, value: T) {
+  proved require @is_even() and from.size == @columns.size
+  claim @is_even() and @columns.size == from.size
+  claim every at: List<Int>, other: T {
+    @holds(at, other)
+      == ((old self).holds(at, other)
+        or (identical(other, value) and at == from.map(column => column.get(row) else 0)))
+  }
+
+  spec before = self
+  for axis, edit column in @columns { column.push(from[axis][row]) }
+  @values.push(value)
+  prove every at: List<Int> {
+    every earlier in 0..before.values.size { @is_at(earlier, at) == before.is_at(earlier, at) }
+  }
+
+  prove every at: List<Int> {
+    @is_at(before.values.size, at) == (at == from.map(column => column.get(row) else 0))
+  }
+}
+
+type Side = left | right | both
+
+// Says which of two rows has the earlier coordinate. One of them may be past the end of its list.
+fn next_side<A: Plain, B: Plain>(left: Rows<A>, l: Int, right: Rows<B>, r: Int) -> Side {
+  proved require left.columns.size == right.columns.size
+  claim if r == right.values.size {
+    result == :left
+  } else if l == left.values.size {
+    result == :right
+  } else {
+    match result {
+      :left => left.at(l) < right.at(r)
+      :right => right.at(r) < left.at(l)
+      :both => left.at(l) == right.at(r)
+    }
+  }
+
+  if r == right.values.size { return :left }
+  if l == left.values.size { return :right }
+  for axis, column in left.columns {
+    invariant every earlier in 0..axis { left.at(l)[earlier] == right.at(r)[earlier] }
+
+    if column[l] < right.columns[axis][r] { return :left }
+    if column[l] > right.columns[axis][r] { return :right }
+  }
+
+  :both
+}
+
+// Whether one of the first `count` rows has this coordinate.
+spec fn Rows.has_among(self, count: Int, at: [Int]) -> Bool {
+  any row in 0..count { @is_at(row, at) }
+}
+
+// Whether the rows of `ours` from `next` on come after the first `done` rows of `theirs`.
+spec fn is_ahead<A: Plain, B: Plain>(ours: Rows<A>, next: Int, theirs: Rows<B>, done: Int) -> Bool {
+  every row in next..ours.values.size {
+    every other in 0..done { theirs.at(other) < ours.at(row) }
+  }
+}
+
+spec fn Rows.is_in_order(self) -> Bool {
+  every j in 0..@values.size {
+    every i in 0..j { @at(i) < @at(j) }
+  }
+}
+
+proof fn coordinates_ascend<T: Plain>(given: Rows<T>) {
+  require given.is_even(), ascends(given.columns, given.values.size)
+  claim given.is_in_order()
+
+  prove every j in 0..given.values.size {
+    every i in 0..j { given.at(i) < given.at(j) }
+  } by {
+    before_is_less(given.columns, i, j, given.at(i), given.at(j), 0)
+  }
+}
+
+// The earlier of the two next rows has the only values at its coordinate, and leaves the rest
+// ahead.
+proof fn step_is_sound<A: Plain, B: Plain>(
+  ours: Rows<A>,
+  l: Int,
+  theirs: Rows<B>,
+  r: Int,
+  in_ours: Bool,
+  in_theirs: Bool,
+) {
+  require ours.is_even(), ours.is_in_order(), theirs.is_in_order()
+  require 0 <= l <= ours.values.size - Int(in_ours),
+    0 <= r <= theirs.values.size - Int(in_theirs),
+    in_ours or in_theirs
+  require is_ahead(ours, l, theirs, r), is_ahead(theirs, r, ours, l)
+  require if in_ours and in_theirs { ours.at(l) == theirs.at(r) }
+  require if not in_ours and l < ours.values.size { theirs.at(r) < ours.at(l) }
+
+  spec here = if in_ours { ours.at(l) } else { theirs.at(r) }
+  claim identical(ours.value_at(here), if in_ours { some(ours.values[l]) } else { none })
+  claim is_ahead(ours, l + Int(in_ours), theirs, r + Int(in_theirs))
+  claim every at: List<Int> {
+    ours.has_among(l + Int(in_ours), at) == (ours.has_among(l, at) or (in_ours and at == here))
+  }
+
+  prove every row in 0..ours.values.size { ours.is_at(row, here) == (ours.at(row) == here) }
+  prove every row in 0..ours.values.size { ours.is_at(row, here) == (in_ours and row == l) }
+}
