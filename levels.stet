@@ -75,6 +75,7 @@ pub fn Builder.add(edit self, at: [Int], value: T) fails Problem {
 // order that they came.
 pub fn Builder.build(self) -> SparseArray<T> fails Problem {
   claim if succeeds { result.is_built_from(self, values.add) }
+  claim succeeds == every at: List<Int> { rows.can_fold(@added_at(at), values.add) }
 
   @build_by(values.add)
 }
@@ -82,6 +83,7 @@ pub fn Builder.build(self) -> SparseArray<T> fails Problem {
 // The same, but values at the same coordinate become merge(merge(first, second), third) and so on.
 pub fn Builder.build_by<T: Value, E>(self, merge: fn(T, T) -> T fails E) -> SparseArray<T> fails E {
   claim if succeeds { result.is_built_from(self, merge) }
+  claim succeeds == every at: List<Int> { rows.can_fold(@added_at(at), merge) }
 
   arrange(@axes, @rows.merged(merge))
 }
