@@ -46,13 +46,18 @@ Candidate is Shown {
 
 // Collects entries in any order, and then builds an array from them.
 pub type Builder<T: Value> { axes: List<Axis>, rows: Rows<T> }
+  claim axis_list.are_valid(@axes)
+  claim every at: List<Int> {
+    @rows.values_at(at, @rows.values.size).size == 0 or axis_list.is_inside(@axes, at)
+  }
 
 // For claims: the values that were added at a coordinate, in the order that they came.
 pub spec fn Builder.added_at(self, at: [Int]) -> [T] { @rows.values_at(at, @rows.values.size) }
 
 pub fn Builder.new(take axes: List<Axis>) -> Builder<T> fails Problem {
+  claim succeeds == axis_list.are_valid(axes)
   claim if succeeds {
-    every at: List<Int> { result.added_at(at).size == 0 }
+    result.axes == axes and every at: List<Int> { result.added_at(at).size == 0 }
   }
 
   axis_list.check_axes(axes)
@@ -62,6 +67,7 @@ pub fn Builder.new(take axes: List<Axis>) -> Builder<T> fails Problem {
 // Adds an entry. If the coordinate is refused, nothing is added.
 pub fn Builder.add(edit self, at: [Int], value: T) fails Problem {
   claim succeeds == axis_list.is_inside(@axes, at)
+  claim @axes == old @axes
   claim every other: List<Int> {
     earlier = (old self).added_at(other)
     identical(@added_at(other), if succeeds and other == at { earlier + [value] } else { earlier })
@@ -89,7 +95,12 @@ pub fn Builder.build_by<T: Value, E>(self, merge: fn(T, T) -> T fails E) -> Spar
 }
 
 pub type SparseArray<T: Value> { pub readonly axes: List<Axis>, store: Store<T> }
-  claim @store.levels.size == @axes.size
+  claim axis_list.are_valid(@axes) and @store.levels.size == @axes.size
+
+  // No operation leaves an entry outside the array.
+  claim every at: List<Int>, value: T {
+    if @store.holds(at, value) { axis_list.is_inside(@axes, at) }
+  }
   claim every level in @store.levels {
     level.axis < @axes.size and level.has_room_for(@axes[level.axis].size)
   }
@@ -119,6 +130,7 @@ pub spec fn SparseArray.has_same_entries(self, other: SparseArray<T>) -> Bool {
 // Stores rows that all have different coordinates, in the smallest of the candidate layouts.
 fn arrange<T: Value>(axes: [Axis], given: Rows<T>) -> SparseArray<T> {
   require given.columns.size == axes.size
+  proved require axis_list.are_valid(axes) and axis_list.are_inside(axes, given)
   claim result.axes == axes
   claim every at: List<Int>, value: T { result.holds(at, value) == given.holds(at, value) }
 
@@ -138,6 +150,7 @@ fn pack<T: Value>(
   kinds: [sizes.Kind],
 ) -> SparseArray<T> {
   require given.columns.size == axes.size
+  proved require axis_list.are_valid(axes) and axis_list.are_inside(axes, given)
   claim result.axes == axes
   claim every at: List<Int>, value: T { result.holds(at, value) == given.holds(at, value) }
   claim result.store.levels.size == order.size
@@ -354,7 +367,26 @@ pub fn SparseArray.sum_over(self, names: [Text]) -> SparseArray<T> fails Problem
   kept = rows.every_axis(@axes.size).filter(number => not names.has(@axes[number].name))
   prove rows.every_axis(@axes.size) == range_list(0, @axes.size)
   prove kept == left
+  arrange(kept.map(number => @axes[number]), @rows_on(kept).merged(values.add))
+}
+
+// Returns the entries in order of their coordinates, with just their indexes on these axes.
+fn SparseArray.rows_on(self, kept: [Int]) -> Rows<T> {
+  proved require every number in kept { 0 <= number < @axes.size }
+  claim result.columns.size == kept.size
+  claim every at: List<Int> {
+    result.values_at(at, result.values.size).size == 0
+      or axis_list.is_inside(kept.map(number => @axes[number]), at)
+  }
+
+  claim if @entries() returns listed {
+    every at: List<Int> {
+      identical(result.values_at(at, result.values.size), values_under(listed, kept, at))
+    }
+  }
+
   projected = @sorted_rows().with_axes(kept)
+  proof axis_list.some_axes_are_inside(@axes, @sorted_rows(), kept, projected)
   proof if @entries() returns listed {
     prove is_list_of(listed, @sorted_rows())
     prove every at: List<Int> {
@@ -365,7 +397,7 @@ pub fn SparseArray.sum_over(self, names: [Text]) -> SparseArray<T> fails Problem
     }
   }
 
-  arrange(kept.map(number => @axes[number]), projected.merged(values.add))
+  projected
 }
 
 // For claims: the values, in order, of the entries that have the indexes `at` on these axes.
@@ -441,6 +473,14 @@ pub fn SparseArray.combine<T: Value, Other: Value, Out: Value, E>(
     same_value(theirs, at, other, there)
   }
 
+  prove order.map(number => other.axes[number]) == @axes
+  prove every at: List<Int> {
+    axis_list.is_inside(@axes, at) or (ours.value_at(at) is none and theirs.value_at(at) is none)
+  } by {
+    prove if ours.value_at(at) is some(value) { ours.holds(at, value) }
+    prove if theirs.value_at(at) is some(value) { theirs.holds(at, value) }
+  }
+
   arrange(@axes, rows.combine(ours, theirs, decide))
 }
 
@@ -484,6 +524,7 @@ proof fn same_value<T: Value>(given: Rows<T>, at: [Int], array: SparseArray<T>, 
 fn SparseArray.rows_by(self, order: [Int]) -> Rows<T> {
   proved require rows.is_order(order, @axes.size)
   claim result.columns.size == @axes.size and result.is_even()
+  claim axis_list.are_inside(order.map(number => @axes[number]), result)
   claim rows.ascends(result.columns, result.values.size)
   claim every at: List<Int>, there: List<Int>, value: T {
     if there.size == @axes.size and at == order.map(axis => there[axis]) {
@@ -495,6 +536,7 @@ fn SparseArray.rows_by(self, order: [Int]) -> Rows<T> {
   spec before = sorted
   turned = sorted.with_axes(order)
   prove turned.columns == before.columns_for(order)
+  proof axis_list.some_axes_are_inside(@axes, before, order, turned)
   prove every at: List<Int>, there: List<Int> {
     if there.size == @axes.size and at == order.map(axis => there[axis]) {
       every row in 0..turned.values.size { turned.is_at(row, at) == before.is_at(row, there) }

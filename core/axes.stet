@@ -1,7 +1,7 @@
 // An array's axes, and the checks on the names and indexes that callers give.
 
 import ./problem { Problem }
-import ./rows
+import ./rows { Rows }
 
 // The indexes on an axis are `0..size`.
 pub data Axis { name: Text, size: Int }
@@ -10,9 +10,20 @@ Axis is Shown {
   fn text(self) -> Text { "{@name} in 0..{@size}" }
 }
 
+pub spec fn are_valid(axes: [Axis]) -> Bool {
+  axes.all_distinct(axis => axis.name) and every axis in axes { axis.size >= 0 }
+}
+
 pub fn check_axes(axes: [Axis]) fails Problem {
+  claim succeeds == are_valid(axes)
+
   var names = Set<Text>()
-  for axis in axes {
+  for done, axis in axes {
+    invariant are_valid(axes[..done])
+    invariant every name: Text {
+      names.has(name) == any i in 0..done { axes[i].name == name }
+    }
+
     if axis.size < 0 { fail :negative_size(axis.name) }
     if not names.add(axis.name) { fail :repeated_axis(axis.name) }
   }
@@ -20,6 +31,33 @@ pub fn check_axes(axes: [Axis]) fails Problem {
 
 pub spec fn is_inside(axes: [Axis], at: [Int]) -> Bool {
   at.size == axes.size and every number, axis in axes { 0 <= at[number] < axis.size }
+}
+
+pub spec fn are_inside<T: Plain>(axes: [Axis], given: Rows<T>) -> Bool {
+  every at: List<Int>, value: T {
+    if given.holds(at, value) { is_inside(axes, at) }
+  }
+}
+
+// Rows that are inside an array are still inside it when just some of its axes are kept.
+pub proof fn some_axes_are_inside<T: Plain>(
+  axes: [Axis],
+  given: Rows<T>,
+  kept: [Int],
+  part: Rows<T>,
+) {
+  require are_inside(axes, given), given.is_even(), given.columns.size == axes.size
+  require every number in kept { 0 <= number < axes.size }
+  require part.columns == given.columns_for(kept), part.values.size == given.values.size
+  claim every at: List<Int> {
+    every row in 0..part.values.size {
+      if part.is_at(row, at) { is_inside(kept.map(number => axes[number]), at) }
+    }
+  }
+
+  prove every row in 0..given.values.size { is_inside(axes, given.at(row)) } by {
+    prove given.holds(given.at(row), given.values[row])
+  }
 }
 
 pub fn check_coordinate(axes: [Axis], at: [Int]) fails Problem {

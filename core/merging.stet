@@ -47,6 +47,7 @@ pub fn Rows.merged<T: Plain, E>(self, merge: fn(T, T) -> T fails E) -> Rows<T> f
 pub spec fn Rows.values_at(self, at: [Int], count: Int) -> [T] {
   require count <= @values.size
   decreases count
+  claim result.size == 0 or any row in 0..count { @is_at(row, at) }
 
   if count <= 0 { return [] }
   earlier = @values_at(at, count - 1)
