@@ -1,7 +1,34 @@
 // Counts the different prefixes that some rows would have in any axis order, without sorting the
 // rows into each order.
 
+part proofs/prefixes
+
+// How many different combinations of indexes these coordinates have on some axes.
+pub spec fn prefixes_in_use(coordinates: [[Int]], axes: [Int]) -> Int {
+  claim 0 <= result <= coordinates.size
+
+  different(coordinates.map(at => prefix_of(at, axes))).size
+}
+
+pub spec fn prefix_of(at: [Int], axes: [Int]) -> [Int] { axes.map(axis => at.get(axis) else 0) }
+
+// The items without their repeats.
+pub spec fn different<K: Exact>(items: [K]) -> [K] {
+  claim result.size <= items.size and result.all_distinct(item => item)
+  claim every item in result { items.has(item) }
+  claim every item in items { result.has(item) }
+
+  last = items.last() else return []
+  earlier = items[..items.size - 1]
+  if earlier.has(last) { different(earlier) } else { different(earlier) + [last] }
+}
+
+pub spec fn coordinates_of(columns: [List<Int>], row_count: Int) -> [[Int]] {
+  range_list(0, row_count).map(row => columns.map(column => column.get(row) else 0))
+}
+
 pub type Counter {
+  columns: ProofOnly<List<List<Int>>>,
   row_count: Size,
   // For each axis, the rows in order of their index on it.
   by_axis: List<List<Cell>>,
@@ -12,6 +39,15 @@ pub type Counter {
   path: List<Int>,
   groupings: List<Grouping>,
 }
+  claim @by_axis.size == @columns.size and every axis, column in @columns {
+    column.size == @row_count and are_sorted_cells(@by_axis[axis], column)
+  }
+  claim are_groupings(@groupings, @path, coordinates_of(@columns, @row_count))
+  claim every key, count in @known {
+    count == prefixes_in_use(coordinates_of(@columns, @row_count), key)
+  }
+
+pub spec fn Counter.coordinates(self) -> [[Int]] { coordinates_of(@columns, @row_count) }
 
 type Cell { index: Int, row: Int }
 
@@ -19,7 +55,12 @@ type Cell { index: Int, row: Int }
 type Grouping { group_of: List<Int>, count: Size }
 
 pub fn Counter.new(columns: [List<Int>], row_count: Size) -> Counter {
+  require columns.all(column => column.size == row_count and column.all(index => index >= 0))
+  claim result.coordinates() == coordinates_of(columns, row_count)
+
+  proof one_group(List.filled(row_count, 0))
   Counter {
+    columns: proof_only(columns),
     row_count,
     by_axis: columns.map(column => sorted_cells(column)),
     known: Map(),
@@ -29,17 +70,31 @@ pub fn Counter.new(columns: [List<Int>], row_count: Size) -> Counter {
 }
 
 fn sorted_cells(column: [Int]) -> List<Cell> {
+  claim if column.all(index => index >= 0) { are_sorted_cells(result, column) }
+
   var cells = List.filled_by(column.size, row => Cell { index: column[row], row })
+  spec unsorted = cells
   cells.sort_by_int(cell => cell.index)
+  prove every row in 0..column.size { cells.has(unsorted[row]) }
   cells
 }
 
 // Returns how many different prefixes there are at each level of an order.
 pub fn Counter.counts(edit self, order: [Int]) -> List<Size> {
+  claim @coordinates() == (old self).coordinates() and result.size == order.size
+  claim every depth, count in result {
+    count == prefixes_in_use(@coordinates(), order[..depth + 1])
+  }
+
+  spec coordinates = @coordinates()
   var counts = List<Size>()
-  for depth in 1..=order.size {
+  for depth in 0..order.size {
+    invariant @coordinates() == coordinates and counts.size == depth
+    invariant every i, count in counts { count == prefixes_in_use(coordinates, order[..i + 1]) }
+
     // Once each row has a prefix of its own, more axes can't split anything.
-    counts.push(if counts.last() == @row_count { @row_count } else { @count(order[..depth]) })
+    proof more_axes_keep_rows_apart(coordinates, order[..depth], order[..depth + 1])
+    counts.push(if counts.last() == @row_count { @row_count } else { @count(order[..depth + 1]) })
   }
 
   counts
@@ -47,28 +102,77 @@ pub fn Counter.counts(edit self, order: [Int]) -> List<Size> {
 
 // Returns how many different combinations of indexes the rows have on these axes.
 pub fn Counter.count(edit self, axes: [Int]) -> Size {
+  claim @coordinates() == (old self).coordinates()
+  claim result == prefixes_in_use(@coordinates(), axes)
+
+  spec coordinates = @coordinates()
   key = axes.sorted()
+  proof axis_order_is_ignored(coordinates, axes, key)
   if @known.get(key) is some(count) { return count }
 
   shared = @path.common_prefix(axes).size
   @path.truncate(shared)
   @groupings.truncate(shared + 1)
-  for axis in axes[shared..] {
-    @groupings.push(@groupings[@path.size].split(@by_axis[axis]))
+  for depth in shared..axes.size {
+    invariant @path == axes[..depth] and are_groupings(@groupings, @path, coordinates)
+
+    axis = axes[depth]
+    finer = @groupings[depth].split(@by_axis[axis], proof_only(@columns[axis]))
+    proof one_more_axis(
+      coordinates,
+      @path,
+      @groupings[depth].group_of,
+      axis,
+      @columns[axis],
+      finer.group_of,
+    )
+    @groupings.push(finer)
     @path.push(axis)
   }
 
   count = @groupings[axes.size].count
+  proof numbers_count_prefixes(coordinates, axes, @groupings[axes.size].group_of)
   @known[key] = count
   count
 }
 
 // Splits each group by the rows' indexes on one more axis. The cells are sorted, so a row starts a
 // new group unless the previous row from its old group had the same index.
-fn Grouping.split(self, cells: [Cell]) -> Grouping {
+fn Grouping.split(self, cells: [Cell], column: ProofOnly<List<Int>>) -> Grouping {
+  proved require are_sorted_cells(cells, column) and @group_of.size == column.size
+  claim result.count == different(result.group_of).size
+  claim splits(@group_of, column, result.group_of)
+
   var group_of = List.filled(cells.size, 0), count: Size = 0
   var latest = List.filled(@count, (-1, 0))  // No index is negative.
-  for cell in cells {
+  for done, cell in cells {
+    invariant group_of.size == cells.size and latest.size == @count
+    invariant every i in 0..done {
+      0 <= group_of[cells[i].row] < count and 0 <= @group_of[cells[i].row] < @count
+    }
+
+    invariant every group in 0..count {
+      any i in 0..done { group_of[cells[i].row] == group }
+    }
+
+    invariant every i in 0..done {
+      every j in 0..done {
+        (group_of[cells[i].row] == group_of[cells[j].row])
+          == (@group_of[cells[i].row] == @group_of[cells[j].row]
+            and cells[i].index == cells[j].index)
+      }
+    }
+
+    // `latest` has the largest index so far in each old group, and the new group that goes with it.
+    invariant every i in 0..done { cells[i].index <= latest[@group_of[cells[i].row]].0 }
+    invariant every group, pair in latest {
+      pair.0 == -1 or any i in 0..done {
+        @group_of[cells[i].row] == group
+          and cells[i].index == pair.0
+          and group_of[cells[i].row] == pair.1
+      }
+    }
+
     edit seen = latest[@group_of[cell.row]]
     if seen.0 != cell.index {
       seen = (cell.index, count)
@@ -78,5 +182,6 @@ fn Grouping.split(self, cells: [Cell]) -> Grouping {
     group_of[cell.row] = seen.1
   }
 
+  proof every_number_is_used(group_of, count)
   Grouping { group_of, count }
 }
