@@ -101,15 +101,18 @@ pub type SparseArray<T: Value> { pub readonly axes: List<Axis>, store: Store<T> 
   claim every at: List<Int>, value: T {
     if @store.holds(at, value) { axis_list.is_inside(@axes, at) }
   }
-  claim every level in @store.levels {
-    level.axis < @axes.size and level.has_room_for(@axes[level.axis].size)
-  }
+  claim store.fit(@store.levels, @axes.map(axis => axis.size))
 
 // For claims: whether there's an entry with this coordinate and value.
 pub spec fn SparseArray.holds(self, at: [Int], value: T) -> Bool { @store.holds(at, value) }
 
 // For claims: the value of the entry with this coordinate, if there is one.
 pub spec fn SparseArray.value_at(self, at: [Int]) -> T? { @store.value_at(at) }
+
+// For claims: what the entries would take in a layout, under the size model in README.md.
+pub spec fn SparseArray.model_bytes(self, layout: [LevelType]) -> Int {
+  layouts.model_bytes(@axes, @store.source.coordinates(), layout, T.stored_bytes)
+}
 
 // There's an entry just where values were added, and it's those values merged in order.
 pub spec fn SparseArray.is_built_from<T: Value, E>(
@@ -236,20 +239,34 @@ fn SparseArray.sorted_rows(self) -> Rows<T> {
 
 // Returns the levels, outermost first.
 pub fn SparseArray.layout(self) -> List<LevelType> {
+  claim layouts.is_layout(
+    result,
+    @axes,
+    store.order_of(@store.levels),
+    store.kinds_of(@store.levels),
+  )
+
   @store.levels.map(level => layouts.level_type(@axes[level.axis], level.kind()))
 }
 
 // Returns the array's size under the size model, which README.md states.
-pub fn SparseArray.bytes(self) -> Int { @store.bytes(T.stored_bytes) }
+pub fn SparseArray.bytes(self) -> Int {
+  claim result == @model_bytes(@layout())
+
+  spec counts =
+    layouts.model_counts(@axes, @store.source.coordinates(), store.order_of(@store.levels))
+  proof store.size_matches_model(@store, @axes.map(axis => axis.size), counts, T.stored_bytes)
+  @store.bytes(T.stored_bytes)
+}
 
 // Returns what the array's size would be in another layout, or none if that doesn't fit in an Int.
 pub fn SparseArray.bytes_in(self, layout: [LevelType]) -> Int? fails Problem {
+  claim if succeeds { sizes.reports(result, @model_bytes(layout)) }
+
   order = axis_list.order_of(@axes, layouts.names_of(layout))
-  sizes.layout_bytes(
-    counts_in(@axes, @store.unpack(), order),
-    layouts.kinds_of(layout),
-    T.stored_bytes,
-  )
+  prove order == layouts.model_order(@axes, layout)
+  prove layouts.kinds_of(layout) == layouts.model_kinds(layout)
+  sizes.layout_bytes(@counts_in(@store.unpack(), order), layouts.kinds_of(layout), T.stored_bytes)
 }
 
 // Measures the layouts that are considered for these entries, and returns them smallest first. The
@@ -281,8 +298,7 @@ pub fn SparseArray.convert(
   order = axis_list.order_of(@axes, layouts.names_of(layout))
   kinds = layouts.kinds_of(layout)
   given = @store.unpack()
-  bytes =
-    sizes.layout_bytes(counts_in(@axes, given, order), kinds, T.stored_bytes) else fail :too_large
+  bytes = sizes.layout_bytes(@counts_in(given, order), kinds, T.stored_bytes) else fail :too_large
   if bytes > max_bytes { fail :too_large }
   pack(@axes, given, order, kinds)
 }
@@ -296,12 +312,24 @@ pub fn SparseArray.reorder(self, names: [Text]) -> SparseArray<T> fails Problem 
 
   order = axis_list.order_of(@axes, names)
   given = @store.unpack()
-  pack(@axes, given, order, sizes.best_kinds(counts_in(@axes, given, order), T.stored_bytes))
+  pack(@axes, given, order, sizes.best_kinds(@counts_in(given, order), T.stored_bytes))
 }
 
-fn counts_in<T: Value>(axes: [Axis], given: Rows<T>, order: [Int]) -> List<sizes.Counts> {
+// Returns what the size model needs to know about an order. `given` is the array's entries.
+fn SparseArray.counts_in(self, given: Rows<T>, order: [Int]) -> List<sizes.Counts> {
+  proved require given.is_even() and given.has_same_entries(@store.source)
+  claim result == layouts.model_counts(@axes, @store.source.coordinates(), order)
+
   var counter = Counter.new(given.columns, given.values.size)
-  search.counts_for(edit counter, axis_list.sizes_of(axes), order)
+  counts = search.counts_for(edit counter, axis_list.sizes_of(@axes), order)
+  proof rows.same_entries_same_coordinates(given, @store.source)
+  proof prefixes.same_coordinates_same_prefixes(
+    given.coordinates(),
+    @store.source.coordinates(),
+    order,
+  )
+  proof layouts.counts_are_the_models(counts, @axes, @store.source.coordinates(), order)
+  counts
 }
 
 // Returns the part with the indexes `from..to` on one axis. They're renumbered to start at 0.

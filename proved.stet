@@ -48,10 +48,26 @@ pub fn combine_by_any_rule(
   counts.combine(amounts, (count, amount) => decide.of(count, amount))
 }
 
-// This has the rest of the claims proved for both types too.
-pub fn use_both_types(axes: [Axis], count: Entry<Int>, amount: Entry<F64>, names: [Text]) {
+// A value whose price isn't 8 bytes, as both Int's and F64's are.
+pub data Flag { is_set: Bool }
+
+Flag is Value {
+  stored_bytes = 1
+  zero = Flag { is_set: false }
+  fn plus(self, other: Flag) -> Flag? { Flag { is_set: @is_set or other.is_set } }
+}
+
+// This has the rest of the claims proved for each of these types too.
+pub fn use_each_type(
+  axes: [Axis],
+  count: Entry<Int>,
+  amount: Entry<F64>,
+  flag: Entry<Flag>,
+  names: [Text],
+) {
   use_every_call(axes, count, names)
   use_every_call(axes, amount, names)
+  use_every_call(axes, flag, names)
 }
 
 fn use_every_call<T: Value>(axes: [Axis], entry: Entry<T>, names: [Text]) {
@@ -63,4 +79,6 @@ fn use_every_call<T: Value>(axes: [Axis], entry: Entry<T>, names: [Text]) {
   _ = array.slice_at(names[0], entry.at[0])
   _ = array.sum_over(names).total()
   _ = array.plus(array)
+  _ = array.convert(array.layout()).bytes()
+  _ = array.bytes_in(array.layout())
 }

@@ -1,7 +1,8 @@
 // Layouts as callers write them, with the axes named.
 
-import ./axes { Axis }
-import ./sizes { Kind }
+import ./axes { Axis, are_valid }
+import ./prefixes { are_counts, prefixes_in_use }
+import ./sizes { Counts, Kind }
 
 // How one axis, which is named here, is stored. A layout is a list of these, outermost first.
 pub type LevelType = dense(Text) | compressed(Text)
@@ -13,6 +14,62 @@ LevelType is Shown {
       :compressed(name) => "compressed {name}"
     }
   }
+}
+
+pub spec fn LevelType.axis_name(self) -> Text {
+  match self {
+    :dense(name) | :compressed(name) => name
+  }
+}
+
+// A layout's size under the size model, for entries at these coordinates.
+pub spec fn model_bytes(
+  axes: [Axis],
+  coordinates: [[Int]],
+  layout: [LevelType],
+  value_bytes: Int,
+) -> Int {
+  require coordinates.size <= 1 << 48
+
+  sizes.model_bytes(
+    model_counts(axes, coordinates, model_order(axes, layout)),
+    model_kinds(layout),
+    value_bytes,
+  )
+}
+
+pub spec fn model_order(axes: [Axis], layout: [LevelType]) -> [Int] {
+  layout.map(level => axes.find_where(axis => axis.name == level.axis_name()) else -1)
+}
+
+pub spec fn model_kinds(layout: [LevelType]) -> [Kind] {
+  layout.map(level => if level is :dense(_) { Kind.dense } else { Kind.compressed })
+}
+
+pub spec fn model_counts(axes: [Axis], coordinates: [[Int]], order: [Int]) -> [Counts] {
+  require coordinates.size <= 1 << 48
+  claim are_counts(result, coordinates, axes.map(axis => axis.size), order)
+
+  range_list(0, order.size).map(depth => Counts {
+    width: max(axes.get(order[depth])?.size else 0, 1),
+    in_use: prefixes_in_use(coordinates, order[..depth + 1]),
+  })
+}
+
+// Whether a layout has this order and these types.
+pub spec fn is_layout(layout: [LevelType], axes: [Axis], order: [Int], kinds: [Kind]) -> Bool {
+  model_order(axes, layout) == order and model_kinds(layout) == kinds
+}
+
+pub proof fn counts_are_the_models(
+  counts: [Counts],
+  axes: [Axis],
+  coordinates: [[Int]],
+  order: [Int],
+) {
+  require coordinates.size <= 1 << 48,
+    are_counts(counts, coordinates, axes.map(axis => axis.size), order)
+  claim counts == model_counts(axes, coordinates, order)
 }
 
 pub fn level_type(axis: Axis, kind: Kind) -> LevelType {
@@ -36,6 +93,8 @@ pub fn kinds_of(layout: [LevelType]) -> List<Kind> {
 }
 
 pub fn layout_of(axes: [Axis], order: [Int], kinds: [Kind]) -> List<LevelType> {
+  claim if are_valid(axes) and kinds.size == order.size { is_layout(result, axes, order, kinds) }
+
   List.filled_by(order.size, depth => level_type(axes[order[depth]], kinds[depth]))
 }
 

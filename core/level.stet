@@ -1,6 +1,7 @@
 // One level of an array. It leads from a slot of the level above it, the parent, and an index on
 // its own axis, to one of its own slots. Slots are numbered by parent, and then by index.
 
+import ./prefixes
 import ./sizes { Kind, Width }
 
 pub type Level {
@@ -78,6 +79,14 @@ pub spec fn Level.has_room_for(self, count: Int) -> Bool {
   }
 }
 
+// Whether the level was made for an axis of this width.
+pub spec fn Level.fits(self, axis_width: Int) -> Bool {
+  match @form {
+    :dense(width) => width == axis_width
+    :compressed(_) => true
+  }
+}
+
 pub proof fn slots_differ(level: Level, a: Int, b: Int) {
   require 0 <= a < level.slot_count, 0 <= b < level.slot_count, a != b
   claim level.parent_of(a) != level.parent_of(b) or level.index_of(a) != level.index_of(b)
@@ -92,6 +101,27 @@ pub spec fn Built.has_rows(self, parents: [Int], column: [Int]) -> Bool {
     and every row in 0..parents.size { @level.leads(parents[row], column[row], @slots[row]) }
 }
 
+pub spec fn Built.uses_every_slot(self) -> Bool {
+  every slot in 0..@level.slot_count { @slots.has(slot) }
+}
+
+// Two rows share a slot just when they have the same parent and index.
+pub proof fn slots_split_parents(built: Built, parents: [Int], column: [Int]) {
+  require built.has_rows(parents, column)
+  claim prefixes.splits(parents, column, built.slots)
+
+  prove every a in built.slots {
+    every b in built.slots {
+      if a != b {
+        built.level.parent_of(a) != built.level.parent_of(b)
+          or built.level.index_of(a) != built.level.index_of(b)
+      }
+    }
+  } by {
+    slots_differ(built.level, a, b)
+  }
+}
+
 // Builds a level for rows that have these parents and indexes, and are sorted by them.
 pub fn build(
   axis: Size,
@@ -104,8 +134,9 @@ pub fn build(
   require column.size == parents.size, column.all(index => 0 <= index < width)
   proved require parent_count >= 0 and every parent in parents { 0 <= parent < parent_count }
   claim result.level.axis == axis and result.level.parent_count == parent_count
-  claim result.level.kind() == kind and result.level.has_room_for(width)
+  claim result.level.kind() == kind and result.level.fits(width)
   claim result.has_rows(parents, column)
+  claim if kind == :compressed { result.uses_every_slot() }
 
   match kind {
     :dense => spread(axis, width, parent_count, parents, column)
@@ -127,7 +158,7 @@ fn compress(axis: Size, parent_count: Int, parents: [Int], column: [Int]) -> Bui
   proved require column.size == parents.size
   proved require parent_count >= 0 and every parent in parents { 0 <= parent < parent_count }
   claim result.level.axis == axis and result.level.parent_count == parent_count
-  claim result.level.kind() == :compressed
+  claim result.level.kind() == :compressed and result.uses_every_slot()
   claim result.has_rows(parents, column)
 
   var offsets: List<Int> = [0], indexes = List<Int>(), slots = List<Int>()
@@ -137,6 +168,8 @@ fn compress(axis: Size, parent_count: Int, parents: [Int], column: [Int]) -> Bui
     } else {
       offsets.size == parents[row - 1] + 1 and slots[row - 1] == indexes.size - 1
     }
+
+    invariant slots.size == row and every slot in 0..indexes.size { slots.has(slot) }
 
     // Each new parent starts where the slots so far end, which keeps the offsets in order.
     invariant never_falls(offsets) and every start in offsets { start <= indexes.size }
@@ -188,7 +221,13 @@ pub fn Level.kind(self) -> Kind {
   }
 }
 
+pub spec fn Level.model_bytes(self) -> Int {
+  if @kind() == :dense { 0 } else { sizes.model_list_bytes(@parent_count, @slot_count) }
+}
+
 pub fn Level.bytes(self) -> Int {
+  claim result == @model_bytes()
+
   match @form {
     :dense(_) => 0
     :compressed(lists) =>

@@ -3,11 +3,30 @@
 
 part proofs/prefixes
 
+import ./sizes { Counts }
+
 // How many different combinations of indexes these coordinates have on some axes.
 pub spec fn prefixes_in_use(coordinates: [[Int]], axes: [Int]) -> Int {
   claim 0 <= result <= coordinates.size
 
   different(coordinates.map(at => prefix_of(at, axes))).size
+}
+
+// Whether these are the size model's counts for entries at these coordinates, in this axis order.
+pub spec fn are_counts(
+  counts: [Counts],
+  coordinates: [[Int]],
+  axis_sizes: [Int],
+  order: [Int],
+) -> Bool {
+  counts.size == order.size and every depth, level in counts {
+    level.width == max(axis_sizes.get(order[depth]) else 0, 1)
+      and level.in_use == prefixes_in_use(coordinates, order[..depth + 1])
+  }
+}
+
+pub spec fn have_same_members<K: Exact>(a: [K], b: [K]) -> Bool {
+  (every item in a { b.has(item) }) and every item in b { a.has(item) }
 }
 
 pub spec fn prefix_of(at: [Int], axes: [Int]) -> [Int] { axes.map(axis => at.get(axis) else 0) }

@@ -3,6 +3,8 @@
 
 part combining, merging, sorting
 
+import ./prefixes
+
 // There's a column of indexes for each axis. Row `r` has the value `values[r]`.
 pub data Rows<T: Plain> { columns: List<List<Int>>, values: List<T> }
 
@@ -25,6 +27,33 @@ pub spec fn Rows.is_even(self) -> Bool {
 }
 
 pub spec fn Rows.at(self, row: Int) -> [Int] { @columns.map(column => column.get(row) else 0) }
+
+pub spec fn Rows.coordinates(self) -> [[Int]] { prefixes.coordinates_of(@columns, @values.size) }
+
+pub spec fn Rows.has_same_entries(self, other: Rows<T>) -> Bool {
+  every at: List<Int>, value: T { @holds(at, value) == other.holds(at, value) }
+}
+
+pub proof fn same_entries_same_coordinates<T: Plain>(a: Rows<T>, b: Rows<T>) {
+  require a.is_even(), b.is_even(), a.has_same_entries(b)
+  claim prefixes.have_same_members(a.coordinates(), b.coordinates())
+
+  coordinates_are_among(a, b)
+  coordinates_are_among(b, a)
+}
+
+proof fn coordinates_are_among<T: Plain>(a: Rows<T>, b: Rows<T>) {
+  require a.is_even(), a.has_same_entries(b)
+  claim every at in a.coordinates() { b.coordinates().has(at) }
+
+  prove every row in 0..a.values.size { b.coordinates().has(a.at(row)) } by {
+    prove a.holds(a.at(row), a.values[row])
+    prove b.holds(a.at(row), a.values[row])
+    prove every other in 0..b.values.size {
+      if b.is_at(other, a.at(row)) { b.coordinates()[other] == a.at(row) }
+    }
+  }
+}
 
 pub fn Rows.new(rank: Size) -> Rows<T> {
   Rows { columns: List.filled(rank, List<Int>()), values: [] }

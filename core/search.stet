@@ -1,6 +1,6 @@
 // Measures candidate layouts, which are some axis orders with the best level types for each.
 
-import ./prefixes { Counter }
+import ./prefixes { Counter, are_counts }
 import ./rows
 import ./sizes { Counts, Kind, ValueBytes }
 
@@ -27,6 +27,9 @@ pub fn candidates(
 }
 
 pub fn counts_for(edit counter: Counter, axis_sizes: [Int], order: [Int]) -> List<Counts> {
+  claim counter.coordinates() == (old counter).coordinates()
+  claim are_counts(result, counter.coordinates(), axis_sizes, order)
+
   in_use = counter.counts(order)
   List.filled_by(order.size, depth => {
     Counts { width: sizes.width_of(axis_sizes[order[depth]]), in_use: in_use[depth] }

@@ -2,12 +2,24 @@
 
 import bitset { BitSet }
 import ./level { Level, Span }
+import ./prefixes { prefixes_in_use }
 import ./rows { Rows, is_order }
-import ./sizes { Kind, ValueBytes }
+import ./sizes { Counts, Kind, ValueBytes }
 
 // The levels run from the outermost to the innermost, with one for each axis. `values` has an item
 // for each slot of the last one, and `filled` says which of those are entries.
-pub type Store<T: Plain> { pub readonly levels: List<Level>, values: List<T>, filled: BitSet }
+pub type Store<T: Plain> {
+  pub readonly levels: List<Level>,
+  values: List<T>,
+  filled: BitSet,
+  // The rows that it was packed from.
+  pub readonly source: ProofOnly<Rows<T>>,
+}
+  claim @source.is_even() and @source.values.size <= 1 << 48
+  claim every at: List<Int>, value: T {
+    @source.holds(at, value) == has_entry(@levels, @values, @filled, at, value)
+  }
+  claim compressed_slots_are_prefixes(@levels, @source.coordinates())
   claim is_nested(@levels) and has_each_axis_once(@levels)
   claim @values.size == leaf_count(@levels)
   claim every slot: Int {
@@ -17,8 +29,29 @@ pub type Store<T: Plain> { pub readonly levels: List<Level>, values: List<T>, fi
 // Whether there's an entry with this coordinate and value. Claims use this, which doesn't depend on
 // the layout, to say what a store contains.
 pub spec fn Store.holds(self, at: [Int], value: T) -> Bool {
-  any slot in 0..@values.size {
-    @filled.has(slot) and is_at(@levels, slot, at) and identical(@values[slot], value)
+  has_entry(@levels, @values, @filled, at, value)
+}
+
+spec fn has_entry<T: Exact>(
+  levels: [Level],
+  values: [T],
+  filled: BitSet,
+  at: [Int],
+  value: T,
+) -> Bool {
+  any slot in 0..values.size {
+    filled.has(slot) and is_at(levels, slot, at) and identical(values[slot], value)
+  }
+}
+
+pub spec fn order_of(levels: [Level]) -> [Int] { levels.map(each => Int(each.axis)) }
+pub spec fn kinds_of(levels: [Level]) -> [Kind] { levels.map(each => each.kind()) }
+
+spec fn compressed_slots_are_prefixes(levels: [Level], coordinates: [[Int]]) -> Bool {
+  every depth, each in levels {
+    if each.kind() == :compressed {
+      each.slot_count == prefixes_in_use(coordinates, order_of(levels)[..depth + 1])
+    }
   }
 }
 
@@ -46,8 +79,8 @@ pub proof fn value_is_held<T: Plain>(store: Store<T>, at: [Int]) {
   }
 }
 
-pub spec fn Store.has_room_for(self, axis_sizes: [Int]) -> Bool {
-  every each in @levels { each.has_room_for(axis_sizes.get(each.axis) else 0) }
+pub spec fn fit(levels: [Level], axis_sizes: [Int]) -> Bool {
+  every each in levels { each.fits(max(axis_sizes.get(each.axis) else 0, 1)) }
 }
 
 spec fn leaf_count(levels: [Level]) -> Int {
@@ -160,6 +193,76 @@ proof fn ancestor_has_index(levels: [Level], depth: Size, slot: Int) {
   }
 }
 
+proof fn order_has_each_axis(levels: [Level], order: [Int]) {
+  require levels.size <= 1 << 48, order_of(levels) == order, is_order(order, levels.size)
+  claim has_each_axis_once(levels)
+}
+
+// Rows share a slot of a new level just when they share a prefix, so a compressed level has one
+// slot for each prefix.
+proof fn level_counts_prefixes(
+  coordinates: [[Int]],
+  order: [Int],
+  depth: Int,
+  parents: [Int],
+  column: [Int],
+  built: level.Built,
+) {
+  require 0 <= depth < order.size, built.has_rows(parents, column)
+  require prefixes.numbers_prefixes(parents, coordinates, order[..depth])
+  require every row, at in coordinates { at.get(order[depth]) == column[row] }
+  claim prefixes.numbers_prefixes(built.slots, coordinates, order[..depth + 1])
+  claim if built.uses_every_slot() {
+    built.level.slot_count == prefixes_in_use(coordinates, order[..depth + 1])
+  }
+
+  level.slots_split_parents(built, parents, column)
+  prefixes.one_more_axis(coordinates, order[..depth], parents, order[depth], column, built.slots)
+  prove order[..depth] + [order[depth]] == order[..depth + 1]
+  prefixes.numbers_count_prefixes(coordinates, order[..depth + 1], built.slots)
+  if built.uses_every_slot() {
+    prefixes.every_number_is_used(built.slots, built.level.slot_count)
+  }
+}
+
+// The first `depth` levels have the slots and the bytes that the size model says.
+proof fn levels_match_model(levels: [Level], counts: [Counts], depth: Int) {
+  require is_nested(levels), counts.size == levels.size, 0 <= depth <= levels.size
+  require every i, each in levels {
+    each.fits(counts[i].width) and (each.kind() == :dense or each.slot_count == counts[i].in_use)
+  }
+
+  decreases depth
+  claim leaf_count(levels[..depth]) == sizes.model_slots(counts, kinds_of(levels)[..depth])
+  claim levels[..depth].sum(each => each.model_bytes())
+    == sizes.model_level_bytes(counts, kinds_of(levels)[..depth])
+
+  if depth > 0 { levels_match_model(levels, counts, depth - 1) }
+}
+
+pub proof fn size_matches_model<T: Plain>(
+  store: Store<T>,
+  axis_sizes: [Int],
+  counts: [Counts],
+  value_bytes: Int,
+) {
+  require fit(store.levels, axis_sizes)
+  require prefixes.are_counts(
+    counts,
+    store.source.coordinates(),
+    axis_sizes,
+    order_of(store.levels),
+  )
+  claim store.measured_bytes(value_bytes)
+    == sizes.model_bytes(counts, kinds_of(store.levels), value_bytes)
+
+  levels_match_model(store.levels, counts, store.levels.size)
+}
+
+pub spec fn Store.measured_bytes(self, value_bytes: Int) -> Int {
+  @levels.sum(each => each.model_bytes()) + sizes.model_leaf_bytes(@values.size, value_bytes)
+}
+
 // Stores rows that all have different coordinates. The level at each depth is for the axis
 // `order[depth]`, and has the type `kinds[depth]`. `blank` goes in the empty slots, and is never
 // read.
@@ -170,8 +273,10 @@ pub fn Store.pack(
   kinds: [Kind],
   blank: T,
 ) -> Store<T> {
-  require is_order(order, given.columns.size)
-  claim result.levels.size == order.size and result.has_room_for(axis_sizes)
+  require is_order(order, given.columns.size),
+    given.columns.all(column => column.size == given.values.size)
+  claim result.levels.size == order.size and fit(result.levels, axis_sizes)
+  claim identical(result.source, given)
   claim every depth, each in result.levels {
     each.axis == order[depth] and each.kind() == kinds[depth]
   }
@@ -179,26 +284,8 @@ pub fn Store.pack(
   claim every at: List<Int>, value: T { result.holds(at, value) == given.holds(at, value) }
 
   sorted = given.sorted(order)
-  var levels = List<Level>(), slot_count = 1, slots = List.filled(sorted.values.size, 0)
-  for depth, axis in order {
-    invariant levels.size == depth
-      and every i in 0..depth { levels[i].axis == order[i] and levels[i].kind() == kinds[i] }
-    invariant every each in levels { each.has_room_for(axis_sizes.get(each.axis) else 0) }
-    invariant is_nested(levels) and slot_count == leaf_count(levels)
-    invariant slots.size == sorted.values.size and every slot in slots { 0 <= slot < slot_count }
-    invariant every row, slot in slots {
-      every i in 0..depth {
-        index_on(levels, order[i], slot) == sorted.columns[order[i]][row]
-      }
-    }
-
-    width = sizes.width_of(axis_sizes[axis])
-    built = level.build(axis, kinds[depth], width, slot_count, slots, sorted.columns[axis])
-    slot_count = built.level.slot_count
-    slots = take built.slots
-    levels.push(take built.level)
-  }
-
+  Nest { levels, slots } = nest(sorted, axis_sizes, order, kinds)
+  slot_count = levels.last()?.slot_count else 1
   var values = List.filled(slot_count, blank), filled = BitSet.new()
   for row, slot in slots {
     invariant values.size == slot_count
@@ -212,21 +299,76 @@ pub fn Store.pack(
     values[slot] = sorted.values[row]
   }
 
+  prove every at: List<Int>, value: T {
+    has_entry(levels, values, filled, at, value) == sorted.holds(at, value)
+  }
+
+  proof rows.same_entries_same_coordinates(sorted, given)
+  proof prefixes.same_coordinates_same_prefixes(sorted.coordinates(), given.coordinates(), order)
+  Store { levels, values, filled, source: proof_only(given) }
+}
+
+// Levels, and the slot in the last of them of each row that they were built from.
+type Nest { levels: List<Level>, slots: List<Int> }
+
+// Builds the levels for rows that are sorted by the axes in `order`.
+fn nest<T: Plain>(sorted: Rows<T>, axis_sizes: [Int], order: [Int], kinds: [Kind]) -> Nest {
+  proved require is_order(order, sorted.columns.size) and sorted.is_even()
+  claim is_nested(result.levels)
+    and has_each_axis_once(result.levels)
+    and fit(result.levels, axis_sizes)
+  claim order_of(result.levels) == order
+    and every depth, each in result.levels { each.kind() == kinds[depth] }
+  claim compressed_slots_are_prefixes(result.levels, sorted.coordinates())
+  claim result.slots.size == sorted.values.size
+    and every slot in result.slots { 0 <= slot < leaf_count(result.levels) }
+  claim every at: List<Int> {
+    every row, slot in result.slots { is_at(result.levels, slot, at) == sorted.is_at(row, at) }
+  }
+
+  spec coordinates = sorted.coordinates()
+  var levels = List<Level>(), slot_count = 1, slots = List.filled(sorted.values.size, 0)
+  for depth, axis in order {
+    invariant levels.size == depth
+      and every i in 0..depth { levels[i].axis == order[i] and levels[i].kind() == kinds[i] }
+    invariant is_nested(levels) and slot_count == leaf_count(levels) and fit(levels, axis_sizes)
+    invariant slots.size == sorted.values.size and every slot in slots { 0 <= slot < slot_count }
+    invariant every row, slot in slots {
+      every i in 0..depth {
+        index_on(levels, order[i], slot) == sorted.columns[order[i]][row]
+      }
+    }
+
+    invariant prefixes.numbers_prefixes(slots, coordinates, order[..depth])
+    invariant every i, each in levels {
+      if each.kind() == :compressed {
+        each.slot_count == prefixes_in_use(coordinates, order[..i + 1])
+      }
+    }
+
+    width = sizes.width_of(axis_sizes[axis])
+    built = level.build(axis, kinds[depth], width, slot_count, slots, sorted.columns[axis])
+    proof level_counts_prefixes(coordinates, order, depth, slots, sorted.columns[axis], built)
+    slot_count = built.level.slot_count
+    slots = take built.slots
+    levels.push(take built.level)
+  }
+
+  prove order_of(levels) == order
+  proof order_has_each_axis(levels, order)
   prove every row, slot in slots {
     every axis in 0..order.size { index_on(levels, axis, slot) == sorted.columns[axis][row] }
   }
 
-  prove every at: List<Int> {
-    every row, slot in slots { is_at(levels, slot, at) == sorted.is_at(row, at) }
-  }
-
-  Store { levels, values, filled }
+  Nest { levels, slots }
 }
 
 pub fn Store.entry_count(self) -> Size { @filled.count() }
 
 // Measures the lists that are stored, at the size model's prices.
 pub fn Store.bytes(self, value_bytes: ValueBytes) -> Int {
+  claim result == @measured_bytes(value_bytes)
+
   leaves = sizes.leaf_bytes(@values.size, value_bytes) else panic("the values are in memory")
   @levels.sum(each => each.bytes()) + leaves
 }
@@ -272,7 +414,7 @@ fn find_leaf(levels: [Level], at: [Int]) -> Int? {
 pub fn Store.unpack(self) -> Rows<T> {
   claim result.columns.size == @levels.size
   claim every at: List<Int>, value: T { result.holds(at, value) == @holds(at, value) }
-  claim result.has_no_repeats()
+  claim result.has_no_repeats() and result.is_even()
 
   leaves = @filled.list()
   prove every j in 0..leaves.size {

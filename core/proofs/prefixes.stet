@@ -44,8 +44,7 @@ spec fn are_groupings(groupings: [Grouping], path: [Int], coordinates: [[Int]]) 
 }
 
 proof fn same_members_same_count<K: Exact>(a: [K], b: [K]) {
-  require every item in a { b.has(item) }
-  require every item in b { a.has(item) }
+  require have_same_members(a, b)
   claim different(a).size == different(b).size
 
   pigeonhole(different(a), item => item, different(b))
@@ -158,4 +157,17 @@ proof fn more_axes_keep_rows_apart(coordinates: [[Int]], axes: [Int], more: [Int
 
   no_repeats_full_count(shorter)
   no_repeats_full_count(longer)
+}
+
+// The counts don't depend on the order of the coordinates, or on repeats among them.
+pub proof fn same_coordinates_same_prefixes(a: [[Int]], b: [[Int]], order: [Int]) {
+  require have_same_members(a, b)
+  claim every depth in 0..order.size {
+    prefixes_in_use(a, order[..depth + 1]) == prefixes_in_use(b, order[..depth + 1])
+  } by {
+    same_members_same_count(
+      a.map(at => prefix_of(at, order[..depth + 1])),
+      b.map(at => prefix_of(at, order[..depth + 1])),
+    )
+  }
 }
