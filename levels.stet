@@ -80,7 +80,10 @@ pub fn Builder.add(edit self, at: [Int], value: T) fails Problem {
 // Builds an array in the smallest layout found. Values at the same coordinate are added up, in the
 // order that they came.
 pub fn Builder.build(self) -> SparseArray<T> fails Problem {
-  claim if succeeds { result.is_built_from(self, values.add) }
+  claim if succeeds {
+    result.is_built_from(self, values.add) and result.has_best_layout()
+  }
+
   claim succeeds == every at: List<Int> { rows.can_fold(@added_at(at), values.add) }
 
   @build_by(values.add)
@@ -88,7 +91,10 @@ pub fn Builder.build(self) -> SparseArray<T> fails Problem {
 
 // The same, but values at the same coordinate become merge(merge(first, second), third) and so on.
 pub fn Builder.build_by<T: Value, E>(self, merge: fn(T, T) -> T fails E) -> SparseArray<T> fails E {
-  claim if succeeds { result.is_built_from(self, merge) }
+  claim if succeeds {
+    result.is_built_from(self, merge) and result.has_best_layout()
+  }
+
   claim succeeds == every at: List<Int> { rows.can_fold(@added_at(at), merge) }
 
   arrange(@axes, @rows.merged(merge))
@@ -114,6 +120,27 @@ pub spec fn SparseArray.model_bytes(self, layout: [LevelType]) -> Int {
   layouts.model_bytes(@axes, @store.source.coordinates(), layout, T.stored_bytes)
 }
 
+// For claims: what `bytes` returns.
+pub spec fn SparseArray.measured_bytes(self) -> Int { @store.measured_bytes(T.stored_bytes) }
+
+// No other level types would take less space, in the axis order that the array has.
+pub spec fn SparseArray.has_best_types(self) -> Bool {
+  every other: List<LevelType> {
+    if layouts.model_order(@axes, other) == store.order_of(@store.levels) {
+      @measured_bytes() <= @model_bytes(other)
+    }
+  }
+}
+
+// The same, and with up to six axes, no layout in any other order would either.
+pub spec fn SparseArray.has_best_layout(self) -> Bool {
+  @has_best_types() and every other: List<LevelType> {
+    if @axes.size <= 6 and layouts.is_complete(@axes, other) {
+      @measured_bytes() <= @model_bytes(other)
+    }
+  }
+}
+
 // There's an entry just where values were added, and it's those values merged in order.
 pub spec fn SparseArray.is_built_from<T: Value, E>(
   self,
@@ -136,12 +163,75 @@ fn arrange<T: Value>(axes: [Axis], given: Rows<T>) -> SparseArray<T> {
   proved require axis_list.are_valid(axes) and axis_list.are_inside(axes, given)
   claim result.axes == axes
   claim every at: List<Int>, value: T { result.holds(at, value) == given.holds(at, value) }
+  claim result.has_best_layout()
 
-  best = candidates_for(axes, given)[0]
-  pack(axes, given, best.order, best.kinds)
+  found = candidates_for(axes, given)
+  array = pack(axes, given, found[0].order, found[0].kinds)
+  proof packed_types_are_best(array, found[0])
+  proof if axes.size <= 6 {
+    first_is_least(found, axes, given.coordinates(), T.stored_bytes)
+  }
+
+  array
+}
+
+proof fn packed_types_are_best<T: Value>(array: SparseArray<T>, best: search.Candidate) {
+  require best.is_best_for(
+    array.store.source.coordinates(),
+    array.axes.map(axis => axis.size),
+    T.stored_bytes,
+  )
+  require store.order_of(array.store.levels) == best.order,
+    store.kinds_of(array.store.levels) == best.kinds
+  claim array.has_best_types() and array.measured_bytes() == best.bytes
+
+  store.size_matches_model(
+    array.store,
+    array.axes.map(axis => axis.size),
+    best.counts,
+    T.stored_bytes,
+  )
+  layouts.candidate_is_least(best, array.axes, array.store.source.coordinates(), T.stored_bytes)
+}
+
+proof fn first_is_least(
+  found: [search.Candidate],
+  axes: [Axis],
+  coordinates: [[Int]],
+  value_bytes: Int,
+) {
+  require coordinates.size <= 1 << 48, axes.size <= 6, found.size > 0
+  require every each in found {
+    found[0].bytes <= each.bytes
+      and each.is_best_for(coordinates, axes.map(axis => axis.size), value_bytes)
+  }
+
+  require search.has_every_order(found, axes.size)
+  claim every layout: List<LevelType> {
+    if layouts.is_complete(axes, layout) {
+      found[0].bytes <= layouts.model_bytes(axes, coordinates, layout, value_bytes)
+    }
+  } by {
+    spec order = layouts.model_order(axes, layout)
+    prove search.is_start(order, axes.size, axes.size)
+    prove any each in found { each.order == order }
+    if found.first_where(each => each.order == order) is some(rival) {
+      layouts.candidate_is_least(rival, axes, coordinates, value_bytes)
+    }
+  }
 }
 
 fn candidates_for<T: Value>(axes: [Axis], given: Rows<T>) -> List<search.Candidate> {
+  claim every each in result {
+    each.is_best_for(given.coordinates(), axes.map(axis => axis.size), T.stored_bytes)
+  }
+
+  claim every j in 0..result.size {
+    every i in 0..j { result[i].bytes <= result[j].bytes }
+  }
+
+  claim if axes.size <= 6 { search.has_every_order(result, axes.size) }
+
   var counter = Counter.new(given.columns, given.values.size)
   search.candidates(edit counter, axis_list.sizes_of(axes), T.stored_bytes)
 }
@@ -156,6 +246,7 @@ fn pack<T: Value>(
   proved require axis_list.are_valid(axes) and axis_list.are_inside(axes, given)
   claim result.axes == axes
   claim every at: List<Int>, value: T { result.holds(at, value) == given.holds(at, value) }
+  claim identical(result.store.source, given)
   claim result.store.levels.size == order.size
   claim every depth, level in result.store.levels {
     level.axis == order[depth] and level.kind() == kinds[depth]
@@ -251,7 +342,7 @@ pub fn SparseArray.layout(self) -> List<LevelType> {
 
 // Returns the array's size under the size model, which README.md states.
 pub fn SparseArray.bytes(self) -> Int {
-  claim result == @model_bytes(@layout())
+  claim result == @measured_bytes() and result == @model_bytes(@layout())
 
   spec counts =
     layouts.model_counts(@axes, @store.source.coordinates(), store.order_of(@store.levels))
@@ -266,7 +357,7 @@ pub fn SparseArray.bytes_in(self, layout: [LevelType]) -> Int? fails Problem {
   order = axis_list.order_of(@axes, layouts.names_of(layout))
   prove order == layouts.model_order(@axes, layout)
   prove layouts.kinds_of(layout) == layouts.model_kinds(layout)
-  sizes.layout_bytes(@counts_in(@store.unpack(), order), layouts.kinds_of(layout), T.stored_bytes)
+  @measure(@store.unpack(), order, layouts.kinds_of(layout))
 }
 
 // Measures the layouts that are considered for these entries, and returns them smallest first. The
@@ -298,7 +389,7 @@ pub fn SparseArray.convert(
   order = axis_list.order_of(@axes, layouts.names_of(layout))
   kinds = layouts.kinds_of(layout)
   given = @store.unpack()
-  bytes = sizes.layout_bytes(@counts_in(given, order), kinds, T.stored_bytes) else fail :too_large
+  bytes = @measure(given, order, kinds) else fail :too_large
   if bytes > max_bytes { fail :too_large }
   pack(@axes, given, order, kinds)
 }
@@ -310,32 +401,46 @@ pub fn SparseArray.reorder(self, names: [Text]) -> SparseArray<T> fails Problem 
     result.has_same_entries(self) and layouts.names_of(result.layout()) == names
   }
 
+  claim if succeeds { result.has_best_types() }
+
   order = axis_list.order_of(@axes, names)
   given = @store.unpack()
-  pack(@axes, given, order, sizes.best_kinds(@counts_in(given, order), T.stored_bytes))
+  best = search.best_for(order, counts_in(@axes, given, order), T.stored_bytes)
+  array = pack(@axes, given, order, best.kinds)
+  proof packed_types_are_best(array, best)
+  array
 }
 
-// Returns what the size model needs to know about an order. `given` is the array's entries.
-fn SparseArray.counts_in(self, given: Rows<T>, order: [Int]) -> List<sizes.Counts> {
-  proved require given.is_even() and given.has_same_entries(@store.source)
-  claim result == layouts.model_counts(@axes, @store.source.coordinates(), order)
+// Returns what the size model needs to know about some rows in an order.
+fn counts_in<T: Value>(axes: [Axis], given: Rows<T>, order: [Int]) -> List<sizes.Counts> {
+  claim prefixes.are_counts(result, given.coordinates(), axes.map(axis => axis.size), order)
 
   var counter = Counter.new(given.columns, given.values.size)
-  counts = search.counts_for(edit counter, axis_list.sizes_of(@axes), order)
+  search.counts_for(edit counter, axis_list.sizes_of(axes), order)
+}
+
+// Returns the size of the array's entries, which are `given`, in another layout.
+fn SparseArray.measure(self, given: Rows<T>, order: [Int], kinds: [sizes.Kind]) -> Int? {
+  proved require given.is_even() and given.has_same_entries(@store.source)
+  spec coordinates = @store.source.coordinates()
+  claim kinds.size == order.size
+    and sizes.reports(
+      result,
+      sizes.model_bytes(layouts.model_counts(@axes, coordinates, order), kinds, T.stored_bytes),
+    )
+
+  counts = counts_in(@axes, given, order)
   proof rows.same_entries_same_coordinates(given, @store.source)
-  proof prefixes.same_coordinates_same_prefixes(
-    given.coordinates(),
-    @store.source.coordinates(),
-    order,
-  )
-  proof layouts.counts_are_the_models(counts, @axes, @store.source.coordinates(), order)
-  counts
+  proof prefixes.same_coordinates_same_prefixes(given.coordinates(), coordinates, order)
+  proof layouts.counts_are_the_models(counts, @axes, coordinates, order)
+  sizes.layout_bytes(counts, kinds, T.stored_bytes)
 }
 
 // Returns the part with the indexes `from..to` on one axis. They're renumbered to start at 0.
 pub fn SparseArray.slice(self, name: Str, from: Int, to: Int) -> SparseArray<T> fails Problem {
   spec found = @axes.find_where(axis => axis.name == name)
   claim succeeds == (found is some(n) and 0 <= from <= to <= @axes[n].size)
+  claim if succeeds { result.has_best_layout() }
   claim if succeeds and found is some(n) {
     result.axes == @axes.with_item_at(n, Axis { name: @axes[n].name, size: to - from })
       and every at: List<Int>, value: T {
@@ -358,6 +463,7 @@ pub fn SparseArray.slice(self, name: Str, from: Int, to: Int) -> SparseArray<T> 
 pub fn SparseArray.slice_at(self, name: Str, index: Int) -> SparseArray<T> fails Problem {
   spec found = @axes.find_where(axis => axis.name == name)
   claim succeeds == (found is some(n) and 0 <= index < @axes[n].size)
+  claim if succeeds { result.has_best_layout() }
   claim if succeeds and found is some(n) {
     result.axes == @axes.without(n) and every at: List<Int>, value: T {
       result.holds(at, value)
@@ -377,7 +483,10 @@ pub fn SparseArray.slice_at(self, name: Str, index: Int) -> SparseArray<T> fails
 // their coordinates, so that rounding and overflow don't depend on the layout.
 pub fn SparseArray.sum_over(self, names: [Text]) -> SparseArray<T> fails Problem {
   spec left = range_list(0, @axes.size).filter(number => not names.has(@axes[number].name))
-  claim if succeeds { result.axes == left.map(number => @axes[number]) }
+  claim if succeeds {
+    result.axes == left.map(number => @axes[number]) and result.has_best_layout()
+  }
+
   claim if succeeds and @entries() returns listed {
     every at: List<Int>, value: T {
       result.holds(at, value)
@@ -483,7 +592,9 @@ pub fn SparseArray.combine<T: Value, Other: Value, Out: Value, E>(
   other: SparseArray<Other>,
   decide: fn(T?, Other?) -> Out? fails E,
 ) -> SparseArray<Out> fails Problem | E {
-  claim if succeeds { result.is_combined_from(self, other, decide) }
+  claim if succeeds {
+    result.is_combined_from(self, other, decide) and result.has_best_layout()
+  }
 
   order = axis_list.match_up(@axes, other.axes)
   ours = @sorted_rows()
@@ -576,7 +687,9 @@ fn SparseArray.rows_by(self, order: [Int]) -> Rows<T> {
 
 // Adds two arrays that have the same axes. The result has an entry wherever either of them does.
 pub fn SparseArray.plus(self, other: SparseArray<T>) -> SparseArray<T> fails Problem {
-  claim if succeeds { result.is_combined_from(self, other, values.add_present) }
+  claim if succeeds {
+    result.is_combined_from(self, other, values.add_present) and result.has_best_layout()
+  }
 
   @combine(other, values.add_present)
 }

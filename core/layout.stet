@@ -2,6 +2,7 @@
 
 import ./axes { Axis, are_valid }
 import ./prefixes { are_counts, prefixes_in_use }
+import ./search { Candidate }
 import ./sizes { Counts, Kind }
 
 // How one axis, which is named here, is stored. A layout is a list of these, outermost first.
@@ -70,6 +71,35 @@ pub proof fn counts_are_the_models(
   require coordinates.size <= 1 << 48,
     are_counts(counts, coordinates, axes.map(axis => axis.size), order)
   claim counts == model_counts(axes, coordinates, order)
+}
+
+// A candidate's size is that of its own layout, and no layout in its order is smaller.
+pub proof fn candidate_is_least(
+  candidate: Candidate,
+  axes: [Axis],
+  coordinates: [[Int]],
+  value_bytes: Int,
+) {
+  require coordinates.size <= 1 << 48
+  require candidate.is_best_for(coordinates, axes.map(axis => axis.size), value_bytes)
+  claim every layout: List<LevelType> {
+    if model_order(axes, layout) == candidate.order {
+      bytes = model_bytes(axes, coordinates, layout, value_bytes)
+      candidate.bytes <= bytes
+        and (model_kinds(layout) != candidate.kinds or candidate.bytes == bytes)
+    }
+  }
+
+  counts_are_the_models(candidate.counts, axes, coordinates, candidate.order)
+}
+
+// Whether a layout has one level for each axis.
+pub spec fn is_complete(axes: [Axis], layout: [LevelType]) -> Bool {
+  layout.size == axes.size
+    and layout.all_distinct(level => level.axis_name())
+    and every level in layout {
+      any axis in axes { axis.name == level.axis_name() }
+    }
 }
 
 pub fn level_type(axis: Axis, kind: Kind) -> LevelType {

@@ -10,6 +10,27 @@ pub const most_axes_for_every_order = 6
 
 pub data Candidate { order: List<Int>, counts: List<Counts>, kinds: List<Kind>, bytes: Int }
 
+// Whether this has the best level types for its order, and their size, for entries at these
+// coordinates.
+pub spec fn Candidate.is_best_for(
+  self,
+  coordinates: [[Int]],
+  axis_sizes: [Int],
+  value_bytes: Int,
+) -> Bool {
+  are_counts(@counts, coordinates, axis_sizes, @order)
+    and sizes.is_smallest(@counts, @kinds, value_bytes)
+    and @bytes == sizes.model_bytes(@counts, @kinds, value_bytes)
+}
+
+pub spec fn has_every_order(found: [Candidate], rank: Int) -> Bool {
+  every order: List<Int> {
+    if is_start(order, rank, rank) {
+      any each in found { each.order == order }
+    }
+  }
+}
+
 // Returns the candidates, smallest first. In a tie, the order that's nearest to the declared one
 // comes first.
 pub fn candidates(
@@ -17,12 +38,28 @@ pub fn candidates(
   axis_sizes: [Int],
   value_bytes: ValueBytes,
 ) -> List<Candidate> {
+  spec coordinates = old counter.coordinates()
+  claim every each in result { each.is_best_for(coordinates, axis_sizes, value_bytes) }
+  claim every j in 0..result.size {
+    every i in 0..j { result[i].bytes <= result[j].bytes }
+  }
+
+  claim if axis_sizes.size <= 6 { has_every_order(result, axis_sizes.size) }
+
+  orders = orders_to_try(edit counter, axis_sizes.size)
   var found = List<Candidate>()
-  for order in orders_to_try(edit counter, axis_sizes.size) {
+  for done, order in orders {
+    invariant counter.coordinates() == coordinates and found.size == done
+    invariant every i, each in found {
+      each.order == orders[i] and each.is_best_for(coordinates, axis_sizes, value_bytes)
+    }
+
     found.push(best_for(order, counts_for(edit counter, axis_sizes, order), value_bytes))
   }
 
+  spec unsorted = found
   found.sort_by_int(candidate => candidate.bytes)
+  prove every i in 0..orders.size { found.has(unsorted[i]) }
   found
 }
 
@@ -37,6 +74,10 @@ pub fn counts_for(edit counter: Counter, axis_sizes: [Int], order: [Int]) -> Lis
 }
 
 pub fn best_for(order: [Int], take counts: List<Counts>, value_bytes: ValueBytes) -> Candidate {
+  claim result.order == order and result.counts == old counts
+  claim sizes.is_smallest(result.counts, result.kinds, value_bytes)
+  claim result.bytes == sizes.model_bytes(result.counts, result.kinds, value_bytes)
+
   kinds = sizes.best_kinds(counts, value_bytes)
   bytes = sizes.layout_bytes(counts, kinds, value_bytes)
     else panic("the best layout is no larger than compressed levels, which fit in an Int")
@@ -44,12 +85,20 @@ pub fn best_for(order: [Int], take counts: List<Counts>, value_bytes: ValueBytes
 }
 
 fn orders_to_try(edit counter: Counter, rank: Size) -> List<List<Int>> {
+  claim counter.coordinates() == (old counter).coordinates()
+  claim if rank <= 6 { has_every_start(result, rank, rank) }
+
   if rank <= most_axes_for_every_order { return every_order(rank) }
 
   // With the fewest indexes first, the upper levels stay small. With the most first, short axes
   // that are nearly full end up at the bottom, where they can be dense.
   declared = rows.every_axis(rank)
-  in_use = declared.map(axis => counter.count([axis]))
+  in_use = declared.map(axis => {
+    invariant counter.coordinates() == (old counter).coordinates()
+
+    counter.count([axis])
+  })
+
   var orders: List<List<Int>> = [declared]
   orders.push_unique(declared.sorted_by(axis => in_use[axis]))
   orders.push_unique(declared.sorted_by(axis => -in_use[axis]))
@@ -58,13 +107,42 @@ fn orders_to_try(edit counter: Counter, rank: Size) -> List<List<Int>> {
 
 // Returns the orders as a dictionary would list them.
 fn every_order(rank: Size) -> List<List<Int>> {
+  claim has_every_start(result, rank, rank)
+
   axes = rows.every_axis(rank)
   var orders: List<List<Int>> = [[]]
-  for _ in 0..rank {
+  for length in 0..rank {
+    invariant has_every_start(orders, rank, length)
+
+    spec shorter = orders
     orders = orders.flat_map(start => {
       axes.filter(axis => not start.has(axis)).map(axis => start + [axis])
     })
+
+    prove every order: List<Int> {
+      if is_start(order, rank, length + 1) { orders.has(order) }
+    } by {
+      spec start = order[..length]
+      prove is_start(start, rank, length) and shorter.has(start)
+      prove axes[order[length]] == order[length] and not start.has(order[length])
+      prove axes.filter(axis => not start.has(axis)).has(order[length])
+      prove order == start + [order[length]]
+      prove axes.filter(axis => not start.has(axis)).map(axis => start + [axis]).has(order)
+    }
   }
 
   orders
+}
+
+spec fn has_every_start(orders: [List<Int>], rank: Int, length: Int) -> Bool {
+  every order: List<Int> {
+    if is_start(order, rank, length) { orders.has(order) }
+  }
+}
+
+// Whether these are the first `length` axes of some order.
+pub spec fn is_start(axes: [Int], rank: Int, length: Int) -> Bool {
+  axes.size == length
+    and axes.all_distinct(axis => axis)
+    and every axis in axes { 0 <= axis < rank }
 }
