@@ -352,7 +352,9 @@ pub fn SparseArray.bytes(self) -> Int {
 
 // Returns what the array's size would be in another layout, or none if that doesn't fit in an Int.
 pub fn SparseArray.bytes_in(self, layout: [LevelType]) -> Int? fails Problem {
-  claim if succeeds { sizes.reports(result, @model_bytes(layout)) }
+  claim if succeeds {
+    layouts.is_complete(@axes, layout) and sizes.reports(result, @model_bytes(layout))
+  }
 
   order = axis_list.order_of(@axes, layouts.names_of(layout))
   prove order == layouts.model_order(@axes, layout)
@@ -363,7 +365,30 @@ pub fn SparseArray.bytes_in(self, layout: [LevelType]) -> Int? fails Problem {
 // Measures the layouts that are considered for these entries, and returns them smallest first. The
 // first is the one that an array gets when it's built.
 pub fn SparseArray.candidates(self) -> List<Candidate> {
-  candidates_for(@axes, @store.unpack()).map(each => {
+  claim every each in result { each.bytes == @model_bytes(each.layout) }
+  claim every j in 0..result.size {
+    every i in 0..j { result[i].bytes <= result[j].bytes }
+  }
+
+  given = @store.unpack()
+  found = candidates_for(@axes, given)
+  proof rows.same_entries_same_coordinates(given, @store.source)
+  prove every each in found {
+    every layout: List<LevelType> {
+      if layouts.is_layout(layout, @axes, each.order, each.kinds) {
+        each.bytes == @model_bytes(layout)
+      }
+    }
+  } by {
+    prefixes.same_coordinates_same_prefixes(
+      given.coordinates(),
+      @store.source.coordinates(),
+      each.order,
+    )
+    layouts.candidate_is_least(each, @axes, @store.source.coordinates(), T.stored_bytes)
+  }
+
+  found.map(each => {
     Candidate { layout: layouts.layout_of(@axes, each.order, each.kinds), bytes: each.bytes }
   })
 }
@@ -385,9 +410,12 @@ pub fn SparseArray.convert(
   max_bytes: Int = largest_list,
 ) -> SparseArray<T> fails Problem {
   claim if succeeds { result.has_same_entries(self) and result.layout() == layout }
+  claim if succeeds { @model_bytes(layout) <= max_bytes }
+  claim if fails :too_large { @model_bytes(layout) > max_bytes }
 
   order = axis_list.order_of(@axes, layouts.names_of(layout))
   kinds = layouts.kinds_of(layout)
+  prove order == layouts.model_order(@axes, layout) and kinds == layouts.model_kinds(layout)
   given = @store.unpack()
   bytes = @measure(given, order, kinds) else fail :too_large
   if bytes > max_bytes { fail :too_large }

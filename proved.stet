@@ -1,6 +1,7 @@
 // Laws about several calls. This file has no "pub module" line, so the package's users can't import
 // it.
 
+import ./core/layout as layouts
 import ./levels { Axis, Builder, Entry, LevelType, SparseArray, Value }
 
 // Every layout gives the same value at every coordinate, and none where there's no entry.
@@ -19,15 +20,31 @@ fn layout_is_unseen<T: Value>(
   proof_only(identical(before, after))
 }
 
-// A generic function is proved for the types that it's called with.
-pub fn layout_is_unseen_for_both_types(
-  counts: SparseArray<Int>,
-  amounts: SparseArray<F64>,
-  layout: [LevelType],
-  at: [Int],
-) {
-  _ = layout_is_unseen(counts, layout, at)
-  _ = layout_is_unseen(amounts, layout, at)
+// After `reorder`, no layout in the same order would take fewer bytes.
+fn nothing_beats_reorder<T: Value>(array: SparseArray<T>, rival: [LevelType]) -> ProofOnly<Bool> {
+  claim if succeeds { result }
+
+  names = layouts.names_of(rival)
+  chosen = array.reorder(names)
+  own = chosen.layout()
+  bytes = chosen.bytes()
+  rival_bytes = chosen.bytes_in(rival) else Int.max_value()
+  prove every i in 0..rival.size {
+    own[i].axis_name() == names[i] and rival[i].axis_name() == names[i]
+  }
+
+  prove layouts.model_order(chosen.axes, rival) == layouts.model_order(chosen.axes, own)
+  proof_only(bytes <= rival_bytes)
+}
+
+// With up to six axes, no layout at all would take fewer bytes than the one that's built.
+fn nothing_beats_build<T: Value>(builder: Builder<T>, rival: [LevelType]) -> ProofOnly<Bool> {
+  claim if succeeds { result }
+
+  built = builder.build()
+  bytes = built.bytes()
+  rival_bytes = built.bytes_in(rival) else Int.max_value()
+  proof_only(built.axes.size > 6 or bytes <= rival_bytes)
 }
 
 // A function that takes a closure is proved for the closures that it's given, and this one could be
@@ -57,20 +74,21 @@ Flag is Value {
   fn plus(self, other: Flag) -> Flag? { Flag { is_set: @is_set or other.is_set } }
 }
 
-// This has the rest of the claims proved for each of these types too.
+// A generic function is proved for the types that it's called with, which are these three.
 pub fn use_each_type(
   axes: [Axis],
   count: Entry<Int>,
   amount: Entry<F64>,
   flag: Entry<Flag>,
   names: [Text],
+  layout: [LevelType],
 ) {
-  use_every_call(axes, count, names)
-  use_every_call(axes, amount, names)
-  use_every_call(axes, flag, names)
+  use_every_call(axes, count, names, layout)
+  use_every_call(axes, amount, names, layout)
+  use_every_call(axes, flag, names, layout)
 }
 
-fn use_every_call<T: Value>(axes: [Axis], entry: Entry<T>, names: [Text]) {
+fn use_every_call<T: Value>(axes: [Axis], entry: Entry<T>, names: [Text], layout: [LevelType]) {
   var builder = Builder<T>.new(axes)
   builder.add(entry.at, entry.value)
   array = builder.build()
@@ -79,6 +97,8 @@ fn use_every_call<T: Value>(axes: [Axis], entry: Entry<T>, names: [Text]) {
   _ = array.slice_at(names[0], entry.at[0])
   _ = array.sum_over(names).total()
   _ = array.plus(array)
-  _ = array.convert(array.layout()).bytes()
-  _ = array.bytes_in(array.layout())
+  _ = array.candidates()
+  _ = layout_is_unseen(array, layout, entry.at)
+  _ = nothing_beats_reorder(array, layout)
+  _ = nothing_beats_build(builder, layout)
 }
