@@ -10,6 +10,8 @@
 
 pub module
 
+part proofs/levels
+
 import ./core/axes as axis_list
 import ./core/explanation
 import ./core/layout as layouts
@@ -173,52 +175,6 @@ fn arrange<T: Value>(axes: [Axis], given: Rows<T>) -> SparseArray<T> {
   }
 
   array
-}
-
-proof fn packed_types_are_best<T: Value>(array: SparseArray<T>, best: search.Candidate) {
-  require best.is_best_for(
-    array.store.source.coordinates(),
-    array.axes.map(axis => axis.size),
-    T.stored_bytes,
-  )
-  require store.order_of(array.store.levels) == best.order,
-    store.kinds_of(array.store.levels) == best.kinds
-  claim array.has_best_types() and array.measured_bytes() == best.bytes
-
-  store.size_matches_model(
-    array.store,
-    array.axes.map(axis => axis.size),
-    best.counts,
-    T.stored_bytes,
-  )
-  layouts.candidate_is_least(best, array.axes, array.store.source.coordinates(), T.stored_bytes)
-}
-
-proof fn first_is_least(
-  found: [search.Candidate],
-  axes: [Axis],
-  coordinates: [[Int]],
-  value_bytes: Int,
-) {
-  require coordinates.size <= 1 << 48, axes.size <= 6, found.size > 0
-  require every each in found {
-    found[0].bytes <= each.bytes
-      and each.is_best_for(coordinates, axes.map(axis => axis.size), value_bytes)
-  }
-
-  require search.has_every_order(found, axes.size)
-  claim every layout: List<LevelType> {
-    if layouts.is_complete(axes, layout) {
-      found[0].bytes <= layouts.model_bytes(axes, coordinates, layout, value_bytes)
-    }
-  } by {
-    spec order = layouts.model_order(axes, layout)
-    prove search.is_start(order, axes.size, axes.size)
-    prove any each in found { each.order == order }
-    if found.first_where(each => each.order == order) is some(rival) {
-      layouts.candidate_is_least(rival, axes, coordinates, value_bytes)
-    }
-  }
 }
 
 fn candidates_for<T: Value>(axes: [Axis], given: Rows<T>) -> List<search.Candidate> {
@@ -574,24 +530,6 @@ pub spec fn Entry.is_under(self, axes: [Int], at: [Int]) -> Bool {
   at.size == axes.size and every i, axis in axes { @at.get(axis) == at[i] }
 }
 
-proof fn rows_have_values_under<T: Value>(
-  given: Rows<T>,
-  entries: [Entry<T>],
-  axes: [Int],
-  at: [Int],
-  count: Int,
-) {
-  require 0 <= count <= entries.size, given.values.size == entries.size
-  require every row, entry in entries {
-    identical(given.values[row], entry.value) and given.is_at(row, at) == entry.is_under(axes, at)
-  }
-
-  decreases count
-  claim identical(given.values_at(at, count), values_under(entries[..count], axes, at))
-
-  if count > 0 { rows_have_values_under(given, entries, axes, at, count - 1) }
-}
-
 // Adds up all the values, in order of their coordinates.
 pub fn SparseArray.total(self) -> T fails Problem {
   claim if @entries() returns listed {
@@ -664,26 +602,6 @@ pub spec fn SparseArray.is_combined_from<T: Value, A: Value, B: Value, E>(
         and @holds(at, value)
           == identical(rows.decided(ours.value_at(at), theirs.value_at(there), decide), some(value))
     }
-  }
-}
-
-proof fn same_value<T: Value>(given: Rows<T>, at: [Int], array: SparseArray<T>, there: [Int]) {
-  require every value: T { given.holds(at, value) == array.holds(there, value) }
-  claim identical(given.value_at(at), array.value_at(there))
-
-  store.value_is_held(array.store, there)
-  prove if array.value_at(there) is some(value) {
-    array.holds(there, value) and given.holds(at, value)
-  }
-
-  prove if given.value_at(at) is some(value) {
-    given.holds(at, value) and array.holds(there, value)
-  }
-
-  prove if given.value_at(at) is some(value) {
-    given.holds(at, value)
-  } else {
-    every value: T { not given.holds(at, value) }
   }
 }
 

@@ -135,61 +135,3 @@ fn next_side<A: Plain, B: Plain>(left: Rows<A>, l: Int, right: Rows<B>, r: Int) 
 
   :both
 }
-
-// Whether one of the first `count` rows has this coordinate.
-spec fn Rows.has_among(self, count: Int, at: [Int]) -> Bool {
-  any row in 0..count { @is_at(row, at) }
-}
-
-// Whether the rows of `ours` from `next` on come after the first `done` rows of `theirs`.
-spec fn is_ahead<A: Plain, B: Plain>(ours: Rows<A>, next: Int, theirs: Rows<B>, done: Int) -> Bool {
-  every row in next..ours.values.size {
-    every other in 0..done { theirs.at(other) < ours.at(row) }
-  }
-}
-
-spec fn Rows.is_in_order(self) -> Bool {
-  every j in 0..@values.size {
-    every i in 0..j { @at(i) < @at(j) }
-  }
-}
-
-proof fn coordinates_ascend<T: Plain>(given: Rows<T>) {
-  require given.is_even(), ascends(given.columns, given.values.size)
-  claim given.is_in_order()
-
-  prove every j in 0..given.values.size {
-    every i in 0..j { given.at(i) < given.at(j) }
-  } by {
-    before_is_less(given.columns, i, j, given.at(i), given.at(j), 0)
-  }
-}
-
-// The earlier of the two next rows has the only values at its coordinate, and leaves the rest
-// ahead.
-proof fn step_is_sound<A: Plain, B: Plain>(
-  ours: Rows<A>,
-  l: Int,
-  theirs: Rows<B>,
-  r: Int,
-  in_ours: Bool,
-  in_theirs: Bool,
-) {
-  require ours.is_even(), ours.is_in_order(), theirs.is_in_order()
-  require 0 <= l <= ours.values.size - Int(in_ours),
-    0 <= r <= theirs.values.size - Int(in_theirs),
-    in_ours or in_theirs
-  require is_ahead(ours, l, theirs, r), is_ahead(theirs, r, ours, l)
-  require if in_ours and in_theirs { ours.at(l) == theirs.at(r) }
-  require if not in_ours and l < ours.values.size { theirs.at(r) < ours.at(l) }
-
-  spec here = if in_ours { ours.at(l) } else { theirs.at(r) }
-  claim identical(ours.value_at(here), if in_ours { some(ours.values[l]) } else { none })
-  claim is_ahead(ours, l + Int(in_ours), theirs, r + Int(in_theirs))
-  claim every at: List<Int> {
-    ours.has_among(l + Int(in_ours), at) == (ours.has_among(l, at) or (in_ours and at == here))
-  }
-
-  prove every row in 0..ours.values.size { ours.is_at(row, here) == (ours.at(row) == here) }
-  prove every row in 0..ours.values.size { ours.is_at(row, here) == (in_ours and row == l) }
-}
