@@ -198,7 +198,7 @@ fn pack<T: Value>(
   order: [Int],
   kinds: [sizes.Kind],
 ) -> SparseArray<T> {
-  require given.columns.size == axes.size
+  require given.columns.size == axes.size, kinds.size == order.size
   proved require axis_list.are_valid(axes) and axis_list.are_inside(axes, given)
   claim result.axes == axes
   claim every at: List<Int>, value: T { result.holds(at, value) == given.holds(at, value) }
@@ -224,7 +224,6 @@ pub fn SparseArray.get(self, at: [Int]) -> T? fails Problem {
   claim if succeeds { identical(result, @value_at(at)) }
 
   axis_list.check_coordinate(@axes, at)
-  proof store.value_is_held(@store, at)
   prove if @value_at(at) is some(value) { @holds(at, value) }
   found = @store.get(at)
   prove if found is some(value) { @holds(at, value) }
@@ -277,11 +276,7 @@ fn SparseArray.sorted_rows(self) -> Rows<T> {
   claim every at: List<Int>, value: T { result.holds(at, value) == @holds(at, value) }
   claim rows.ascends(result.columns, result.values.size)
 
-  order = rows.every_axis(@axes.size)
-  prove every axis in 0..@axes.size { order[axis] == axis and order.has(axis) }
-  sorted = @store.unpack().sorted(order)
-  prove sorted.columns_for(order) == sorted.columns
-  sorted
+  @store.unpack().sorted(rows.every_axis(@axes.size))
 }
 
 // Returns the levels, outermost first.
@@ -487,7 +482,6 @@ pub fn SparseArray.sum_over(self, names: [Text]) -> SparseArray<T> fails Problem
   _ = axis_list.numbers_of(@axes, names)
   kept = rows.every_axis(@axes.size).filter(number => not names.has(@axes[number].name))
   prove rows.every_axis(@axes.size) == range_list(0, @axes.size)
-  prove kept == left
   arrange(kept.map(number => @axes[number]), @rows_on(kept).merged(values.add))
 }
 
@@ -578,7 +572,6 @@ pub fn SparseArray.combine<T: Value, Other: Value, Out: Value, E>(
     same_value(theirs, at, other, there)
   }
 
-  prove order.map(number => other.axes[number]) == @axes
   prove every at: List<Int> {
     axis_list.is_inside(@axes, at) or (ours.value_at(at) is none and theirs.value_at(at) is none)
   } by {

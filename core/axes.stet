@@ -19,7 +19,6 @@ pub fn check_axes(axes: [Axis]) fails Problem {
 
   var names = Set<Text>()
   for done, axis in axes {
-    invariant are_valid(axes[..done])
     invariant every name: Text {
       names.has(name) == any i in 0..done { axes[i].name == name }
     }

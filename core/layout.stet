@@ -89,8 +89,6 @@ pub proof fn candidate_is_least(
         and (model_kinds(layout) != candidate.kinds or candidate.bytes == bytes)
     }
   }
-
-  counts_are_the_models(candidate.counts, axes, coordinates, candidate.order)
 }
 
 // Whether a layout has one level for each axis.

@@ -1,7 +1,6 @@
 // One level of an array. It leads from a slot of the level above it, the parent, and an index on
 // its own axis, to one of its own slots. Slots are numbered by parent, and then by index.
 
-import ./prefixes
 import ./sizes { Kind, Width }
 
 pub type Level {
@@ -87,11 +86,6 @@ pub spec fn Level.fits(self, axis_width: Int) -> Bool {
   }
 }
 
-pub proof fn slots_differ(level: Level, a: Int, b: Int) {
-  require 0 <= a < level.slot_count, 0 <= b < level.slot_count, a != b
-  claim level.parent_of(a) != level.parent_of(b) or level.index_of(a) != level.index_of(b)
-}
-
 // A level, and the slot in it of each row that it was built from.
 pub data Built { level: Level, slots: List<Int> }
 
@@ -103,23 +97,6 @@ pub spec fn Built.has_rows(self, parents: [Int], column: [Int]) -> Bool {
 
 pub spec fn Built.uses_every_slot(self) -> Bool {
   every slot in 0..@level.slot_count { @slots.has(slot) }
-}
-
-// Two rows share a slot just when they have the same parent and index.
-pub proof fn slots_split_parents(built: Built, parents: [Int], column: [Int]) {
-  require built.has_rows(parents, column)
-  claim prefixes.splits(parents, column, built.slots)
-
-  prove every a in built.slots {
-    every b in built.slots {
-      if a != b {
-        built.level.parent_of(a) != built.level.parent_of(b)
-          or built.level.index_of(a) != built.level.index_of(b)
-      }
-    }
-  } by {
-    slots_differ(built.level, a, b)
-  }
 }
 
 // Builds a level for rows that have these parents and indexes, and are sorted by them.
@@ -168,8 +145,6 @@ fn compress(axis: Size, parent_count: Int, parents: [Int], column: [Int]) -> Bui
     } else {
       offsets.size == parents[row - 1] + 1 and slots[row - 1] == indexes.size - 1
     }
-
-    invariant slots.size == row and every slot in 0..indexes.size { slots.has(slot) }
 
     // Each new parent starts where the slots so far end, which keeps the offsets in order.
     invariant never_falls(offsets) and every start in offsets { start <= indexes.size }

@@ -77,7 +77,6 @@ pub fn Counter.new(columns: [List<Int>], row_count: Size) -> Counter {
   require columns.all(column => column.size == row_count and column.all(index => index >= 0))
   claim result.coordinates() == coordinates_of(columns, row_count)
 
-  proof one_group(List.filled(row_count, 0))
   Counter {
     columns: proof_only(columns),
     row_count,
@@ -92,9 +91,7 @@ fn sorted_cells(column: [Int]) -> List<Cell> {
   claim if column.all(index => index >= 0) { are_sorted_cells(result, column) }
 
   var cells = List.filled_by(column.size, row => Cell { index: column[row], row })
-  spec unsorted = cells
   cells.sort_by_int(cell => cell.index)
-  prove every row in 0..column.size { cells.has(unsorted[row]) }
   cells
 }
 
@@ -109,7 +106,6 @@ pub fn Counter.counts(edit self, order: [Int]) -> List<Size> {
   var counts = List<Size>()
   for depth in 0..order.size {
     invariant @coordinates() == coordinates and counts.size == depth
-    invariant every i, count in counts { count == prefixes_in_use(coordinates, order[..i + 1]) }
 
     // Once each row has a prefix of its own, more axes can't split anything.
     proof more_axes_keep_rows_apart(coordinates, order[..depth], order[..depth + 1])
@@ -165,7 +161,6 @@ fn Grouping.split(self, cells: [Cell], column: ProofOnly<List<Int>>) -> Grouping
   var group_of = List.filled(cells.size, 0), count: Size = 0
   var latest = List.filled(@count, (-1, 0))  // No index is negative.
   for done, cell in cells {
-    invariant group_of.size == cells.size and latest.size == @count
     invariant every i in 0..done {
       0 <= group_of[cells[i].row] < count and 0 <= @group_of[cells[i].row] < @count
     }

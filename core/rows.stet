@@ -38,6 +38,7 @@ pub proof fn same_entries_same_coordinates<T: Plain>(a: Rows<T>, b: Rows<T>) {
   require a.is_even(), b.is_even(), a.has_same_entries(b)
   claim prefixes.have_same_members(a.coordinates(), b.coordinates())
 
+  // Each has all the coordinates of the other.
   coordinates_are_among(a, b)
   coordinates_are_among(b, a)
 }
@@ -47,11 +48,7 @@ proof fn coordinates_are_among<T: Plain>(a: Rows<T>, b: Rows<T>) {
   claim every at in a.coordinates() { b.coordinates().has(at) }
 
   prove every row in 0..a.values.size { b.coordinates().has(a.at(row)) } by {
-    prove a.holds(a.at(row), a.values[row])
     prove b.holds(a.at(row), a.values[row])
-    prove every other in 0..b.values.size {
-      if b.is_at(other, a.at(row)) { b.coordinates()[other] == a.at(row) }
-    }
   }
 }
 
@@ -109,14 +106,7 @@ pub fn Rows.renumber(edit self, axis: Size, first: Int) {
         and (old self).holds(at.with_item_at(axis, index + first), value))
   }
 
-  spec before = self
   @columns[axis] = @columns[axis].map(index => index - first)
-  prove every at: List<Int> {
-    every row in 0..@values.size {
-      @is_at(row, at)
-        == (at.get(axis) is some(index) and before.is_at(row, at.with_item_at(axis, index + first)))
-    }
-  }
 }
 
 // Removes an axis on which every row has this index.

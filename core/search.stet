@@ -50,16 +50,11 @@ pub fn candidates(
   var found = List<Candidate>()
   for done, order in orders {
     invariant counter.coordinates() == coordinates and found.size == done
-    invariant every i, each in found {
-      each.order == orders[i] and each.is_best_for(coordinates, axis_sizes, value_bytes)
-    }
 
     found.push(best_for(order, counts_for(edit counter, axis_sizes, order), value_bytes))
   }
 
-  spec unsorted = found
   found.sort_by_int(candidate => candidate.bytes)
-  prove every i in 0..orders.size { found.has(unsorted[i]) }
   found
 }
 
@@ -93,11 +88,7 @@ fn orders_to_try(edit counter: Counter, rank: Size) -> List<List<Int>> {
   // With the fewest indexes first, the upper levels stay small. With the most first, short axes
   // that are nearly full end up at the bottom, where they can be dense.
   declared = rows.every_axis(rank)
-  in_use = declared.map(axis => {
-    invariant counter.coordinates() == (old counter).coordinates()
-
-    counter.count([axis])
-  })
+  in_use = declared.map(axis => counter.count([axis]))
 
   var orders: List<List<Int>> = [declared]
   orders.push_unique(declared.sorted_by(axis => in_use[axis]))

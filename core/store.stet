@@ -321,7 +321,6 @@ fn leaves_between(levels: [Level], filled: BitSet, axis: Int, from: Int, to: Int
 
   var leaves = List<Int>(), gap = Span { start: 0, end: 0 }
   for parent in 0..sliced.parent_count {
-    invariant is_gap(filled, gap)
     invariant every leaf: Int {
       leaves.has(leaf)
         == (0 <= leaf < leaf_count(levels)
@@ -348,7 +347,7 @@ fn leaves_under(levels: [Level], depth: Size, top: Span) -> Span {
 
   var span = top
   for lower in depth + 1..levels.size {
-    invariant 0 <= span.start <= span.end <= levels[lower - 1].slot_count
+    // Slots are numbered by parent, so those under a span are a span too, at every level.
     invariant every slot in 0..levels[lower - 1].slot_count {
       span.has(slot) == top.has(ancestor(levels[..lower], depth, slot))
     }

@@ -40,9 +40,6 @@ proof fn first_is_least(
     spec order = layouts.model_order(axes, layout)
     prove search.is_start(order, axes.size, axes.size)
     prove any each in found { each.order == order }
-    if found.first_where(each => each.order == order) is some(rival) {
-      layouts.candidate_is_least(rival, axes, coordinates, value_bytes)
-    }
   }
 }
 
@@ -75,11 +72,5 @@ proof fn same_value<T: Value>(given: Rows<T>, at: [Int], array: SparseArray<T>, 
 
   prove if given.value_at(at) is some(value) {
     given.holds(at, value) and array.holds(there, value)
-  }
-
-  prove if given.value_at(at) is some(value) {
-    given.holds(at, value)
-  } else {
-    every value: T { not given.holds(at, value) }
   }
 }

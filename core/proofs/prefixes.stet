@@ -28,7 +28,7 @@ pub spec fn agree_on(a: [Int], b: [Int], axes: [Int]) -> Bool {
 }
 
 // Two rows have the same finer number just when they have the same coarser one, and the same index.
-pub spec fn splits(coarser: [Int], column: [Int], finer: [Int]) -> Bool {
+spec fn splits(coarser: [Int], column: [Int], finer: [Int]) -> Bool {
   finer.size == coarser.size and column.size == coarser.size and every i in 0..finer.size {
     every j in 0..finer.size {
       (finer[i] == finer[j]) == (coarser[i] == coarser[j] and column[i] == column[j])
@@ -79,36 +79,16 @@ pub proof fn every_number_is_used(numbers: [Int], count: Int) {
   no_repeats_full_count(range_list(0, count))
 }
 
-proof fn one_group(numbers: [Int]) {
-  require every number in numbers { number == 0 }
-  claim different(numbers).size == min(numbers.size, 1)
-
-  every_number_is_used(numbers, min(numbers.size, 1))
-}
-
-proof fn prefixes_agree(a: [Int], b: [Int], axes: [Int]) {
-  claim (prefix_of(a, axes) == prefix_of(b, axes)) == agree_on(a, b, axes)
-
-  prove every i, axis in axes {
-    prefix_of(a, axes)[i] == (a.get(axis) else 0) and prefix_of(b, axes)[i] == (b.get(axis) else 0)
-  }
-}
-
 pub proof fn numbers_count_prefixes(coordinates: [[Int]], axes: [Int], numbers: [Int]) {
   require numbers_prefixes(numbers, coordinates, axes)
   claim prefixes_in_use(coordinates, axes) == different(numbers).size
 
   spec prefixes = coordinates.map(at => prefix_of(at, axes))
-  prove every j in 0..numbers.size {
-    every i in 0..j { (prefixes[i] == prefixes[j]) == (numbers[i] == numbers[j]) }
-  } by {
-    prefixes_agree(coordinates[i], coordinates[j], axes)
-  }
 
   same_repeats_same_count(prefixes, numbers)
 }
 
-pub proof fn one_more_axis(
+proof fn one_more_axis(
   coordinates: [[Int]],
   axes: [Int],
   coarser: [Int],
@@ -127,13 +107,6 @@ proof fn axis_order_is_ignored(coordinates: [[Int]], axes: [Int], other: [Int]) 
 
   spec ours = coordinates.map(at => prefix_of(at, axes))
   spec theirs = coordinates.map(at => prefix_of(at, other))
-  prove (every axis in axes { other.has(axis) }) and every axis in other { axes.has(axis) }
-  prove every j in 0..coordinates.size {
-    every i in 0..j { (ours[i] == ours[j]) == (theirs[i] == theirs[j]) }
-  } by {
-    prefixes_agree(coordinates[i], coordinates[j], axes)
-    prefixes_agree(coordinates[i], coordinates[j], other)
-  }
 
   same_repeats_same_count(ours, theirs)
 }
@@ -150,9 +123,6 @@ proof fn more_axes_keep_rows_apart(coordinates: [[Int]], axes: [Int], more: [Int
     every i in 0..j {
       if longer[i] == longer[j] { shorter[i] == shorter[j] }
     }
-  } by {
-    prefixes_agree(coordinates[i], coordinates[j], axes)
-    prefixes_agree(coordinates[i], coordinates[j], more)
   }
 
   no_repeats_full_count(shorter)

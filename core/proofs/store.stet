@@ -67,7 +67,6 @@ proof fn leaves_differ(levels: [Level], a: Int, b: Int) {
   }
 
   if levels.last() is some(last) {
-    level.slots_differ(last, a, b)
     if last.parent_of(a) != last.parent_of(b) {
       leaves_differ(levels[..levels.size - 1], last.parent_of(a), last.parent_of(b))
     }
@@ -115,9 +114,6 @@ proof fn level_counts_prefixes(
     built.level.slot_count == prefixes_in_use(coordinates, order[..depth + 1])
   }
 
-  level.slots_split_parents(built, parents, column)
-  prefixes.one_more_axis(coordinates, order[..depth], parents, order[depth], column, built.slots)
-  prove order[..depth] + [order[depth]] == order[..depth + 1]
   prefixes.numbers_count_prefixes(coordinates, order[..depth + 1], built.slots)
   if built.uses_every_slot() {
     prefixes.every_number_is_used(built.slots, built.level.slot_count)
