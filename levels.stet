@@ -178,6 +178,7 @@ fn arrange<T: Value>(axes: [Axis], given: Rows<T>) -> SparseArray<T> {
 }
 
 fn candidates_for<T: Value>(axes: [Axis], given: Rows<T>) -> List<search.Candidate> {
+  claim result.size > 0
   claim every each in result {
     each.is_best_for(given.coordinates(), axes.map(axis => axis.size), T.stored_bytes)
   }
@@ -316,14 +317,28 @@ pub fn SparseArray.bytes_in(self, layout: [LevelType]) -> Int? fails Problem {
 // Measures the layouts that are considered for these entries, and returns them smallest first. The
 // first is the one that an array gets when it's built.
 pub fn SparseArray.candidates(self) -> List<Candidate> {
-  claim every each in result { each.bytes == @model_bytes(each.layout) }
+  claim result.size > 0 and every each in result { each.bytes == @model_bytes(each.layout) }
+  claim every other: List<LevelType> {
+    if @axes.size <= 6 and layouts.is_complete(@axes, other) {
+      result[0].bytes <= @model_bytes(other)
+    }
+  }
+
   claim every j in 0..result.size {
     every i in 0..j { result[i].bytes <= result[j].bytes }
   }
 
   given = @store.unpack()
   found = candidates_for(@axes, given)
+  spec coordinates = @store.source.coordinates()
   proof rows.same_entries_same_coordinates(given, @store.source)
+  prove every each in found {
+    each.is_best_for(coordinates, @axes.map(axis => axis.size), T.stored_bytes)
+  } by {
+    prefixes.same_coordinates_same_prefixes(given.coordinates(), coordinates, each.order)
+  }
+
+  proof if @axes.size <= 6 { first_is_least(found, @axes, coordinates, T.stored_bytes) }
   prove every each in found {
     every layout: List<LevelType> {
       if layouts.is_layout(layout, @axes, each.order, each.kinds) {
@@ -331,12 +346,7 @@ pub fn SparseArray.candidates(self) -> List<Candidate> {
       }
     }
   } by {
-    prefixes.same_coordinates_same_prefixes(
-      given.coordinates(),
-      @store.source.coordinates(),
-      each.order,
-    )
-    layouts.candidate_is_least(each, @axes, @store.source.coordinates(), T.stored_bytes)
+    layouts.candidate_is_least(each, @axes, coordinates, T.stored_bytes)
   }
 
   found.map(each => {

@@ -2,6 +2,8 @@
 // it.
 
 import ./core/layout as layouts
+import ./core/rows
+import ./core/value as values
 import ./levels { Axis, Builder, Entry, LevelType, SparseArray, Value }
 
 // Every layout gives the same value at every coordinate, and none where there's no entry.
@@ -45,6 +47,25 @@ fn nothing_beats_build<T: Value>(builder: Builder<T>, rival: [LevelType]) -> Pro
   bytes = built.bytes()
   rival_bytes = built.bytes_in(rival) else Int.max_value()
   proof_only(built.axes.size > 6 or bytes <= rival_bytes)
+}
+
+// A total of Ints is never a wrong number: if there's one at all, it's the exact sum of the
+// entries.
+pub fn total_is_exact(array: SparseArray<Int>) -> ProofOnly<Bool> {
+  claim if succeeds { result }
+
+  listed = array.entries()
+  total = array.total()
+  proof added_ints_are_exact([0] + listed.map(entry => entry.value))
+  proof_only(total == listed.sum(entry => entry.value))
+}
+
+// The same goes for any Ints that are merged by adding, as duplicates and `sum_over`'s values are.
+proof fn added_ints_are_exact(numbers: [Int]) {
+  require every number in numbers { Int.min_value() <= number <= Int.max_value() }
+  claim if rows.folded(numbers, values.add) is some(sum) { sum == numbers.sum() }
+
+  if numbers.size > 0 { added_ints_are_exact(numbers[..numbers.size - 1]) }
 }
 
 // A function that takes a closure is proved for the closures that it's given, and this one could be

@@ -39,7 +39,8 @@ pub fn candidates(
   value_bytes: ValueBytes,
 ) -> List<Candidate> {
   spec coordinates = old counter.coordinates()
-  claim every each in result { each.is_best_for(coordinates, axis_sizes, value_bytes) }
+  claim result.size > 0
+    and every each in result { each.is_best_for(coordinates, axis_sizes, value_bytes) }
   claim every j in 0..result.size {
     every i in 0..j { result[i].bytes <= result[j].bytes }
   }
@@ -81,8 +82,10 @@ pub fn best_for(order: [Int], take counts: List<Counts>, value_bytes: ValueBytes
 
 fn orders_to_try(edit counter: Counter, rank: Size) -> List<List<Int>> {
   claim counter.coordinates() == (old counter).coordinates()
+  claim result.size > 0
   claim if rank <= 6 { has_every_start(result, rank, rank) }
 
+  prove rank > 6 or is_start(range_list(0, rank), rank, rank)
   if rank <= most_axes_for_every_order { return every_order(rank) }
 
   // With the fewest indexes first, the upper levels stay small. With the most first, short axes

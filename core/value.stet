@@ -40,7 +40,15 @@ pub F64 is Value {
   }
 }
 
-pub fn add<T: Value>(a: T, b: T) -> T fails Problem { a.plus(b) else fail :overflow }
+pub fn add<T: Value>(a: T, b: T) -> T fails Problem {
+  claim if succeeds {
+    identical(some(result), a.plus(b))
+  } else {
+    a.plus(b) is none and fails :overflow
+  }
+
+  a.plus(b) else fail :overflow
+}
 
 // Adds two values, or returns the only one that's there.
 pub fn add_present<T: Value>(a: T?, b: T?) -> T? fails Problem {

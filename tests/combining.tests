@@ -54,6 +54,17 @@ test "the two arrays and the result may hold different types" {
   expect takings.entry_count() == 1 and takings.get([0, 0, 0]) == 4.5
 }
 
+data Clash {}
+
+test "a failure in decide is passed on" {
+  array = array_of(cube, [([0, 0, 0], 1), ([1, 1, 1], 2)])
+  expect array.combine(array, (ours, _) => if ours == 2 {
+    fail Clash {}
+  } else {
+    ours
+  }) fails Clash {}
+}
+
 test "arrays with different axes are refused" {
   array = array_of(cube, [([0, 0, 0], 1)])
   expect array.plus(array.slice("z", 0, 4)) fails :different_size("z")
