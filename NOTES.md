@@ -21,3 +21,4 @@
 - Finite floats that add up to infinity count as overflow. An infinity or a NaN that was supplied is passed on.
 - The total of an array with no entries is zero, but `sum_over` makes no entry where there was nothing to add.
 - Axis names are compared exactly, and may be any text.
+- An axis prints as `day in 0..365`, a level as `dense day`, an entry as `2.5 at [9, 1]`, and a candidate as `[dense day] in 2,968 bytes`. An entry can only be printed if its value can.

@@ -78,12 +78,26 @@ The model leaves out the axes' names, and the lists' headers and spare capacity.
 No operation visits a cell that has no slot. For four axes, bench/main.stet built an array of a million entries in 0.4 s, and one of ten million in 7 s. Working memory is several times the array's size: its whole run on ten million peaked at 2.3 GB.
 
 ## What's proved
-These are about calls that succeed, and are proved for Int and F64 values.
-- **Every layout gives the same value at every coordinate,** and none where there's no entry. `get` refuses just the coordinates that are outside the array.
-- **`convert` and `reorder` neither drop nor invent an entry,** and give the layout or order that you asked for. `entries()` lists every entry, and no others.
-- **Duplicates are combined in input order.** A built array has an entry just where values were added, and it's those values merged from first to last. For Ints, that's proved for any merge function that has no effects and can't fail.
-- **For an axis order, no level types are smaller than the chosen ones,** given the number of prefixes in use at each level. Counting those prefixes, and passing the counts and the choice along, is only tested.
+The proofs are for values of Int, F64 and a one-byte type in proved.stet, and not for a type of yours. They say what a call does if it returns or fails, and not that it never panics.
+- **Every layout gives the same value at every coordinate,** and none where there's no entry. `get` and `add` refuse just the coordinates that are outside the array, and no operation leaves an entry outside it.
+- **`convert` and `reorder` neither drop nor invent an entry,** and give the layout or order that you asked for. `entries()` lists every entry once, in order of coordinates, and no others.
+- **Duplicates are combined in input order.** A built array has an entry just where values were added, and it's those values merged from first to last. Building fails just when a merge does. For Ints, that's also proved for any merge function that has no effects and can't fail.
+- **No other level types take less space,** in the axis order of an array that you get from building, `reorder`, a slice, a sum or a combination. With up to six axes, no other order does either, unless you chose the order. That's by the size model, for the array's own entries and its own type's price.
+- **The sizes are the model's.** That goes for `bytes()`, `bytes_in` and each of the `candidates()`, which come smallest first. `convert` never builds a layout over `max_bytes`, or calls one too large that isn't.
+- **A slice has just the entries in its range,** and is refused just when the axis or the range isn't in the array.
+- **`sum_over` and `total` add just the right entries, in order of their coordinates.** They're refused just when a running total doesn't fit, or an axis is unknown or named twice.
+- **When `plus` succeeds, each cell has the sum of the two arrays' values there,** or the only one, with the axes matched by name. When `combine` does, each has what `decide` answered. That's proved for Ints combined with floats into Ints, by any `decide` that has no effects and can't fail.
+- **A sum is never a wrong number.** Ints add up exactly or are refused, two finite floats never give an infinity, and a supplied infinity or NaN is never refused.
 
-The proofs rely on rows being sorted before they're merged or compressed. That isn't proved, but is checked on every call.
+### Checked on every call
+Before rows are merged or stored, the code checks that they're sorted, that their indexes fit their levels, and that no two go in one slot. It panics if not, and the proofs rely on those checks.
 
-The rest is only tested, mostly against a plain Map in all 48 layouts of three axes: slicing, summing, combining, addition and its overflow, the choice of axis order, the sizes that are reported and explained, that `entries()` is in order and has no repeats, and that good input is built and converted without being refused.
+### Only tested
+The tests compare each operation with a plain Map, in all 48 layouts of three axes, and test/large.stet does so for 200,000 entries. These have no proof:
+- That good input doesn't panic, that `convert`, `reorder`, `bytes_in`, `combine` and `plus` accept it, and which `Problem` a refusal gives.
+- `entry_count()`, the text of `explain()`, how ties between layouts are broken, and that the first candidate is the very layout that building gives.
+- Which three orders are compared for more than six axes.
+- That an Int or an F64 is priced at 8 bytes.
+- When `decide` is called, and that a failure in your own `decide` or merge function is passed on.
+- That nothing is expanded, which is tried on axes of 2^62 indexes or more.
+- That the package works from another project. test/outside.sh runs the example above and the demo in one.
