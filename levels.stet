@@ -517,7 +517,6 @@ fn SparseArray.rows_on(self, kept: [Int]) -> Rows<T> {
     prove every at: List<Int> {
       identical(projected.values_at(at, projected.values.size), values_under(listed, kept, at))
     } by {
-      prove every row, entry in listed { projected.is_at(row, at) == entry.is_under(kept, at) }
       rows_have_values_under(projected, listed, kept, at, listed.size)
     }
   }

@@ -57,7 +57,6 @@ fn sorted_rows(columns: [List<Int>], order: [Int], count: Size) -> List<Int> {
 
     column = columns[axis]
     bits = u64(column.max() else 0).bit_width()
-    prove every index in column { index < 1 << bits }
     if bits == 0 { continue }
     if bits_used + bits > 63 {
       sort_by_key(edit items)

@@ -38,7 +38,6 @@ proof fn first_is_least(
     }
   } by {
     spec order = layouts.model_order(axes, layout)
-    prove search.is_start(order, axes.size, axes.size)
     prove any each in found { each.order == order }
   }
 }
