@@ -83,11 +83,11 @@ The proofs are for values of Int, F64 and a one-byte type in proved.stet, and no
 - **`convert` and `reorder` neither drop nor invent an entry,** and give the layout or order that you asked for. `entries()` lists every entry once, in order of coordinates, and no others.
 - **Duplicates are combined in input order.** A built array has an entry just where values were added, and it's those values merged from first to last. Building fails just when a merge does. For Ints, that's also proved for any merge function that has no effects and can't fail.
 - **No other level types take less space,** in the axis order of an array that you get from building, `reorder`, a slice, a sum or a combination. With up to six axes, no other order does either, unless you chose the order. That's by the size model, for the array's own entries and its own type's price.
-- **The sizes are the model's.** That goes for `bytes()`, `bytes_in` and each of the `candidates()`, which come smallest first. `convert` never builds a layout over `max_bytes`, or calls one too large that isn't.
+- **The sizes are the model's.** That goes for `bytes()`, `bytes_in` and each of the `candidates()`, which come smallest first. `convert` never returns a layout over `max_bytes`, or calls one too large that isn't.
 - **A slice has just the entries in its range,** and is refused just when the axis or the range isn't in the array.
 - **`sum_over` and `total` add just the right entries, in order of their coordinates.** They're refused just when a running total doesn't fit, or an axis is unknown or named twice.
 - **When `plus` succeeds, each cell has the sum of the two arrays' values there,** or the only one, with the axes matched by name. When `combine` does, each has what `decide` answered. That's proved for Ints combined with floats into Ints, by any `decide` that has no effects and can't fail.
-- **A sum is never a wrong number.** Ints add up exactly or are refused, two finite floats never give an infinity, and a supplied infinity or NaN is never refused.
+- **A sum is never a wrong number.** Ints add up exactly or are refused, two finite floats never give an infinity, and adding a supplied infinity or NaN is never refused.
 
 ### Checked on every call
 Before rows are merged or stored, the code checks that they're sorted, that their indexes fit their levels, and that no two go in one slot. It panics if not, and the proofs rely on those checks.
