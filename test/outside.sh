@@ -1,31 +1,28 @@
 #!/bin/sh
-# Uses the package as its users do, from a project that has added it as acme/levels. The compiler
-# allows less there than it does in this project's own subfolders.
-set -eu
-
-package=$PWD
-project=$(mktemp -d)
-trap 'rm -rf "$project"' EXIT
-cd "$project"
-stet new . tool empty >/dev/null
-stet add "$package" acme/levels >/dev/null
+# Each of these programs is proved and released from a project of its own, and gives the right answer.
+. test/project.sh
 
 # Prints the README's code block in this language.
 readme_block() { sed -n "/^\`\`\`$1\$/,/^\`\`\`\$/p" "$package/README.md" | sed '1d;$d'; }
 
 # The README's example prints what the README says, and then the blank line that ends an explanation.
-readme_block stet >src/main.stet
+new_project readme <<END
+$(readme_block stet)
+END
 { printf '5\n20\n'; readme_block text; echo; } >expected
-stet run src/main.stet >printed
+release_and_run
 diff expected printed
 
 # The demo needs only its import changed.
-sed 's|^import levels|import acme/levels|' "$package/demo/main.stet" >src/main.stet
-stet run src/main.stet >printed
+new_project demo <<END
+$(sed 's|^import levels|import acme/levels|' "$package/demo/main.stet")
+END
+release_and_run
+test "$(head -n 1 printed)" = "19,983 entries, and 39,883 items sold"
 grep -qxF "January's sales by store are stored as [dense store]." printed
 
 # Each public type can be named, compared and printed, and a user's own type can be a value.
-cat >src/main.stet <<'END'
+new_project types <<'END'
 import acme/levels { Axis, Builder, Candidate, Entry, LevelType, Problem, SparseArray, Value }
 
 // This can't be printed, which mustn't keep it out of an array.
@@ -66,5 +63,63 @@ cat >expected <<'END'
 365 is outside the axis day true
 34 true
 END
-stet run src/main.stet >printed
+release_and_run
 diff expected printed
+
+# Takes a project's name and what it should print. Its `main` is read from standard input.
+expect_answer() {
+  new_project "$1" <<END
+import acme/levels { Axis, Builder, SparseArray, Value }
+
+fn array_of<T: Value>(entries: [(Int, Int, T)]) -> SparseArray<T> {
+  var builder = Builder<T>.new([Axis { name: "store", size: 3 }, Axis { name: "day", size: 7 }])
+  for (store, day, value) in entries { builder.add([store, day], value) }
+  builder.build()
+}
+
+$(cat)
+END
+  release_and_run
+  echo "$2" | diff - printed
+}
+
+expect_answer floats "[5 at [1, 2]]" <<'END'
+fn main() {
+  amounts = array_of([(1, 2, 2.5)])
+  Console.print("{amounts.plus(amounts).entries()}")
+}
+END
+
+expect_answer own_type "[([1, 2], 10)]" <<'END'
+type Count { number: Int }
+
+Count is Value {
+  stored_bytes = 8
+  zero = Count { number: 0 }
+  fn plus(self, other: Count) -> Count? { Count { number: @number + other.number } }
+}
+
+fn main() {
+  counts = array_of([(1, 2, Count { number: 5 })])
+  Console.print("{counts.plus(counts).entries().map(entry => (entry.at, entry.value.number))}")
+}
+END
+
+expect_answer two_types "[12.5 at [1, 2]] [12.5 at [1, 2]]" <<'END'
+fn main() {
+  counts = array_of([(0, 0, 3), (1, 2, 5)])
+  prices = array_of([(1, 2, 2.5)])
+  one_way = counts.combine(prices, (count, price) => some(F64(try count) * (try price)))
+  other_way = prices.combine(counts, (price, count) => some((try price) * F64(try count)))
+  Console.print("{one_way.entries()} {other_way.entries()}")
+}
+END
+
+expect_answer chain "[9 at [0, 0], 25 at [1, 2]] [25 at [1]]" <<'END'
+fn main() {
+  counts = array_of([(0, 0, 3), (1, 2, 5)])
+  squares = counts.combine(counts, (a, b) => some((try a) * (try b)))
+  dense = squares.reorder(["day", "store"]).convert([:dense("day"), :dense("store")])
+  Console.print("{squares.entries()} {dense.slice("day", 1, 5).sum_over(["day"]).entries()}")
+}
+END
