@@ -8,6 +8,9 @@
 //     sales = builder.build()
 //     expect sales.get([7, 100]) == 3
 
+// No `pub` function, here or in core/, may have a `proved require`. Every program that imports the
+// package would have to prove it again, and all that it rests on. Write `claim if …` instead.
+
 pub module
 
 part proofs/levels

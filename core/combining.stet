@@ -9,36 +9,40 @@ pub fn combine<A: Plain, B: Plain, C: Plain, E>(
   right: Rows<B>,
   decide: fn(A?, B?) -> C? fails E,
 ) -> Rows<C> fails E {
-  proved require left.is_even() and right.is_even() and left.columns.size == right.columns.size
-  proved require ascends(left.columns, left.values.size)
-    and ascends(right.columns, right.values.size)
+  spec are_sorted = are_sorted_alike(left, right)
   claim if succeeds { result.columns.size == left.columns.size }
-  claim if succeeds {
+  claim if succeeds and are_sorted {
     every at: List<Int>, value: C {
       result.holds(at, value)
         == identical(decided(left.value_at(at), right.value_at(at), decide), some(value))
     }
   }
 
-  claim succeeds
-    == every at: List<Int> { can_decide(left.value_at(at), right.value_at(at), decide) }
+  claim if are_sorted {
+    succeeds == every at: List<Int> { can_decide(left.value_at(at), right.value_at(at), decide) }
+  }
 
-  proof coordinates_ascend(left)
-  proof coordinates_ascend(right)
+  proof if are_sorted {
+    coordinates_ascend(left)
+    coordinates_ascend(right)
+  }
+
   var combined = Rows<C>.new(left.columns.size), l = 0, r = 0
   while l < left.values.size or r < right.values.size {
     decreases left.values.size - l + right.values.size - r
     invariant 0 <= l <= left.values.size and 0 <= r <= right.values.size
     invariant combined.columns.size == left.columns.size and combined.is_even()
-    invariant is_ahead(left, l, right, r) and is_ahead(right, r, left, l)
-    invariant every at: List<Int>, value: C {
-      combined.holds(at, value)
-        == ((left.has_among(l, at) or right.has_among(r, at))
-          and identical(decided(left.value_at(at), right.value_at(at), decide), some(value)))
+    invariant if are_sorted { is_ahead(left, l, right, r) and is_ahead(right, r, left, l) }
+    invariant if are_sorted {
+      every at: List<Int>, value: C {
+        combined.holds(at, value)
+          == ((left.has_among(l, at) or right.has_among(r, at))
+            and identical(decided(left.value_at(at), right.value_at(at), decide), some(value)))
+      }
     }
 
     invariant every at: List<Int> {
-      if left.has_among(l, at) or right.has_among(r, at) {
+      if are_sorted and (left.has_among(l, at) or right.has_among(r, at)) {
         can_decide(left.value_at(at), right.value_at(at), decide)
       }
     }
@@ -49,9 +53,12 @@ pub fn combine<A: Plain, B: Plain, C: Plain, E>(
     ours: A? = if in_left { left.values[l] } else { none }
     theirs: B? = if in_right { right.values[r] } else { none }
     spec here = if in_left { left.at(l) } else { right.at(r) }
-    proof step_is_sound(left, l, right, r, in_left, in_right)
-    proof step_is_sound(right, r, left, l, in_right, in_left)
-    prove identical(ours, left.value_at(here)) and identical(theirs, right.value_at(here))
+    proof if are_sorted {
+      step_is_sound(left, l, right, r, in_left, in_right)
+      step_is_sound(right, r, left, l, in_right, in_left)
+      prove identical(ours, left.value_at(here)) and identical(theirs, right.value_at(here))
+    }
+
     if decide(ours, theirs) is some(value) {
       if in_left {
         combined.push_row(left.columns, l, value)
@@ -65,6 +72,15 @@ pub fn combine<A: Plain, B: Plain, C: Plain, E>(
   }
 
   combined
+}
+
+// Whether two lists of rows have as many axes as each other, and are both in order of coordinates.
+pub spec fn are_sorted_alike<A: Plain, B: Plain>(left: Rows<A>, right: Rows<B>) -> Bool {
+  left.is_even()
+    and right.is_even()
+    and left.columns.size == right.columns.size
+    and ascends(left.columns, left.values.size)
+    and ascends(right.columns, right.values.size)
 }
 
 // What a combination has where the two sides have these values. It's none if `decide` fails.
@@ -87,12 +103,14 @@ pub spec fn can_decide<A: Exact, B: Exact, C: Exact, E>(
 
 // Adds a row that has the same coordinate as one in other columns.
 fn Rows.push_row(edit self, from: [List<Int>], row: Int, value: T) {
-  proved require @is_even() and from.size == @columns.size
-  claim @is_even() and @columns.size == from.size
-  claim every at: List<Int>, other: T {
-    @holds(at, other)
-      == ((old self).holds(at, other)
-        or (identical(other, value) and at == from.map(column => column.get(row) else 0)))
+  proved require @is_even()
+  claim @is_even() and @columns.size == old @columns.size
+  claim if from.size == @columns.size {
+    every at: List<Int>, other: T {
+      @holds(at, other)
+        == ((old self).holds(at, other)
+          or (identical(other, value) and at == from.map(column => column.get(row) else 0)))
+    }
   }
 
   spec before = self
@@ -102,8 +120,10 @@ fn Rows.push_row(edit self, from: [List<Int>], row: Int, value: T) {
     every earlier in 0..before.values.size { @is_at(earlier, at) == before.is_at(earlier, at) }
   }
 
-  prove every at: List<Int> {
-    @is_at(before.values.size, at) == (at == from.map(column => column.get(row) else 0))
+  prove if from.size == @columns.size {
+    every at: List<Int> {
+      @is_at(before.values.size, at) == (at == from.map(column => column.get(row) else 0))
+    }
   }
 }
 
@@ -111,12 +131,11 @@ type Side = left | right | both
 
 // Says which of two rows has the earlier coordinate. One of them may be past the end of its list.
 fn next_side<A: Plain, B: Plain>(left: Rows<A>, l: Int, right: Rows<B>, r: Int) -> Side {
-  proved require left.columns.size == right.columns.size
   claim if r == right.values.size {
     result == :left
   } else if l == left.values.size {
     result == :right
-  } else {
+  } else if left.columns.size == right.columns.size {
     match result {
       :left => left.at(l) < right.at(r)
       :right => right.at(r) < left.at(l)

@@ -100,7 +100,7 @@ pub spec fn Built.uses_every_slot(self) -> Bool {
 }
 
 // Builds a level for rows that have these parents and indexes, and are sorted by them.
-pub fn build(
+internal fn build(
   axis: Size,
   kind: Kind,
   width: Width,
@@ -211,7 +211,7 @@ pub fn Level.bytes(self) -> Int {
 }
 
 // Returns the slot for an index under a parent, if the level has one.
-pub fn Level.child(self, parent: Int, index: Int) -> Int? {
+internal fn Level.child(self, parent: Int, index: Int) -> Int? {
   proved require 0 <= parent < @parent_count
   claim if result is some(slot) { @leads(parent, index, slot) }
   claim every slot in 0..@slot_count {
@@ -245,14 +245,14 @@ fn Lists.first_from(self, parent: Int, index: Int) -> Int {
 pub data Span { start: Int, end: Int }
 
 pub spec fn Span.has(self, slot: Int) -> Bool { @start <= slot < @end }
+pub spec fn Span.is_within(self, count: Int) -> Bool { 0 <= @start <= @end <= count }
 
 // Returns a parent's slots whose indexes are in `from..to`, which has to be within the axis.
 pub fn Level.children_between(self, parent: Int, from: Int, to: Int) -> Span {
-  proved require 0 <= parent < @parent_count and 0 <= from <= to
-  proved require @has_room_for(to)
-  claim 0 <= result.start <= result.end <= @slot_count
-  claim every slot in 0..@slot_count {
-    result.has(slot) == (@parent_of(slot) == parent and from <= @index_of(slot) < to)
+  claim if 0 <= parent < @parent_count and 0 <= from <= to and @has_room_for(to) {
+    result.is_within(@slot_count) and every slot in 0..@slot_count {
+      result.has(slot) == (@parent_of(slot) == parent and from <= @index_of(slot) < to)
+    }
   }
 
   match @form {
@@ -266,9 +266,10 @@ pub fn Level.children_between(self, parent: Int, from: Int, to: Int) -> Span {
 
 // Returns all the slots under some parents.
 pub fn Level.children_of(self, parents: Span) -> Span {
-  proved require 0 <= parents.start <= parents.end <= @parent_count
-  claim 0 <= result.start <= result.end <= @slot_count
-  claim every slot in 0..@slot_count { result.has(slot) == parents.has(@parent_of(slot)) }
+  claim if parents.is_within(@parent_count) {
+    result.is_within(@slot_count)
+      and every slot in 0..@slot_count { result.has(slot) == parents.has(@parent_of(slot)) }
+  }
 
   match @form {
     :dense(width) => Span { start: parents.start * width, end: parents.end * width }

@@ -111,22 +111,29 @@ pub fn Rows.renumber(edit self, axis: Size, first: Int) {
 
 // Removes an axis on which every row has this index.
 pub fn Rows.drop_axis(edit self, axis: Size, index: ProofOnly<Int>) {
-  proved require axis < @columns.size
-    and every row in 0..@values.size { @columns[axis].get(row) == index }
-  claim @columns.size == old @columns.size - 1
-  claim every at: List<Int>, value: T {
-    @holds(at, value)
-      == (at.size == @columns.size and (old self).holds(at[..axis] + [index] + at[axis..], value))
+  claim @columns.size == old @columns.size - 1 and axis <= @columns.size
+  claim if (old self).has_only(axis, index) {
+    every at: List<Int>, value: T {
+      @holds(at, value)
+        == (at.size == @columns.size and (old self).holds(at[..axis] + [index] + at[axis..], value))
+    }
   }
 
   spec before = self
   _ = @columns.remove(axis)
-  prove every at: List<Int> {
-    every row in 0..@values.size {
-      @is_at(row, at)
-        == (at.size == @columns.size and before.is_at(row, at[..axis] + [index] + at[axis..]))
+  prove if before.has_only(axis, index) {
+    every at: List<Int> {
+      every row in 0..@values.size {
+        @is_at(row, at)
+          == (at.size == @columns.size and before.is_at(row, at[..axis] + [index] + at[axis..]))
+      }
     }
   }
+}
+
+// Whether every row has this index on an axis.
+pub spec fn Rows.has_only(self, axis: Size, index: Int) -> Bool {
+  axis < @columns.size and every row in 0..@values.size { @columns[axis].get(row) == index }
 }
 
 // Returns the rows sorted by these axes, with the first as the most significant. Rows that tie stay

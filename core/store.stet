@@ -278,36 +278,40 @@ pub fn Store.unpack(self) -> Rows<T> {
 // Returns the entries whose index on an axis is in `from..to`, which has to be within the axis. It
 // looks at each slot above that axis's level, but at nothing below it that's outside the range.
 pub fn Store.unpack_between(self, axis: Int, from: Int, to: Int) -> Rows<T> {
-  proved require 0 <= from <= to
-  proved require every each in @levels {
-    if each.axis == axis { each.has_room_for(to) }
+  claim result.columns.size == @levels.size and 0 <= axis < @levels.size
+  claim if has_range(@levels, axis, from, to) {
+    every row in 0..result.values.size {
+      result.columns[axis].get(row) is some(index) and from <= index < to
+    }
   }
 
-  claim result.columns.size == @levels.size
-  claim 0 <= axis < @levels.size and every row in 0..result.values.size {
-    result.columns[axis].get(row) is some(index) and from <= index < to
-  }
-
-  claim every at: List<Int>, value: T {
-    result.holds(at, value)
-      == (@holds(at, value) and at.get(axis) is some(index) and from <= index < to)
+  claim if has_range(@levels, axis, from, to) {
+    every at: List<Int>, value: T {
+      result.holds(at, value)
+        == (@holds(at, value) and at.get(axis) is some(index) and from <= index < to)
+    }
   }
 
   @rows_in(leaves_between(@levels, @filled, axis, from, to))
 }
 
-fn leaves_between(levels: [Level], filled: BitSet, axis: Int, from: Int, to: Int) -> List<Int> {
-  proved require is_nested(levels) and has_each_axis_once(levels) and 0 <= from <= to
-  proved require every each in levels {
+// Whether an axis's level has room for the indexes `from..to`.
+pub spec fn has_range(levels: [Level], axis: Int, from: Int, to: Int) -> Bool {
+  0 <= from <= to and every each in levels {
     if each.axis == axis { each.has_room_for(to) }
   }
+}
 
+fn leaves_between(levels: [Level], filled: BitSet, axis: Int, from: Int, to: Int) -> List<Int> {
+  proved require is_nested(levels) and has_each_axis_once(levels)
   claim 0 <= axis < levels.size
-  claim every leaf: Int {
-    result.has(leaf)
-      == (0 <= leaf < leaf_count(levels)
-        and filled.has(leaf)
-        and from <= index_on(levels, axis, leaf) < to)
+  claim if has_range(levels, axis, from, to) {
+    every leaf: Int {
+      result.has(leaf)
+        == (0 <= leaf < leaf_count(levels)
+          and filled.has(leaf)
+          and from <= index_on(levels, axis, leaf) < to)
+    }
   }
 
   depth = levels.find_where(each => each.axis == axis) else panic("each axis has a level")
@@ -321,12 +325,14 @@ fn leaves_between(levels: [Level], filled: BitSet, axis: Int, from: Int, to: Int
 
   var leaves = List<Int>(), gap = Span { start: 0, end: 0 }
   for parent in 0..sliced.parent_count {
-    invariant every leaf: Int {
-      leaves.has(leaf)
-        == (0 <= leaf < leaf_count(levels)
-          and filled.has(leaf)
-          and from <= index_on(levels, axis, leaf) < to
-          and sliced.parent_of(ancestor(levels, depth, leaf)) < parent)
+    invariant if has_range(levels, axis, from, to) {
+      every leaf: Int {
+        leaves.has(leaf)
+          == (0 <= leaf < leaf_count(levels)
+            and filled.has(leaf)
+            and from <= index_on(levels, axis, leaf) < to
+            and sliced.parent_of(ancestor(levels, depth, leaf)) < parent)
+      }
     }
 
     span = leaves_under(levels, depth, sliced.children_between(parent, from, to))
@@ -339,17 +345,20 @@ fn leaves_between(levels: [Level], filled: BitSet, axis: Int, from: Int, to: Int
 // Returns the slots of the last level that are under some slots of `levels[depth]`.
 fn leaves_under(levels: [Level], depth: Size, top: Span) -> Span {
   proved require is_nested(levels) and depth < levels.size
-  proved require 0 <= top.start <= top.end <= levels[depth].slot_count
-  claim 0 <= result.start <= result.end <= leaf_count(levels)
-  claim every leaf in 0..leaf_count(levels) {
-    result.has(leaf) == top.has(ancestor(levels, depth, leaf))
+  claim if top.is_within(levels[depth].slot_count) {
+    result.is_within(leaf_count(levels)) and every leaf in 0..leaf_count(levels) {
+      result.has(leaf) == top.has(ancestor(levels, depth, leaf))
+    }
   }
 
   var span = top
   for lower in depth + 1..levels.size {
     // Slots are numbered by parent, so those under a span are a span too, at every level.
-    invariant every slot in 0..levels[lower - 1].slot_count {
-      span.has(slot) == top.has(ancestor(levels[..lower], depth, slot))
+    invariant if top.is_within(levels[depth].slot_count) {
+      span.is_within(levels[lower - 1].slot_count)
+        and every slot in 0..levels[lower - 1].slot_count {
+          span.has(slot) == top.has(ancestor(levels[..lower], depth, slot))
+        }
     }
 
     span = levels[lower].children_of(span)
