@@ -627,12 +627,7 @@ fn SparseArray.rows_by(self, order: [Int]) -> Rows<T> {
   turned = sorted.with_axes(order)
   prove turned.columns == before.columns_for(order)
   proof axis_list.some_axes_are_inside(@axes, before, order, turned)
-  prove every at: List<Int>, there: List<Int> {
-    if there.size == @axes.size and at == order.map(axis => there[axis]) {
-      every row in 0..turned.values.size { turned.is_at(row, at) == before.is_at(row, there) }
-    }
-  }
-
+  proof rows.turned_rows_hold_the_same(before, order, turned)
   turned
 }
 

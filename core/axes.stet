@@ -108,6 +108,7 @@ pub fn numbers_of(axes: [Axis], names: [Text]) -> List<Int> fails Problem {
 
 // The same, for names that have to include every axis.
 pub fn order_of(axes: [Axis], names: [Text]) -> List<Int> fails Problem {
+  claim never fails :too_large
   claim if succeeds { rows.is_order(result, axes.size) }
   claim if succeeds {
     result.size == names.size and every i, number in result { axes[number].name == names[i] }

@@ -56,4 +56,12 @@ proof fn step_is_sound<A: Plain, B: Plain>(
 
   prove every row in 0..ours.values.size { ours.is_at(row, here) == (ours.at(row) == here) }
   prove every row in 0..ours.values.size { ours.is_at(row, here) == (in_ours and row == l) }
+  value_is_in_only_row(ours, here, in_ours, l)
+}
+
+// If a coordinate is in just one row, or in none, that row has its value.
+proof fn value_is_in_only_row<T: Plain>(given: Rows<T>, at: [Int], is_there: Bool, only: Int) {
+  require if is_there { 0 <= only < given.values.size }
+  require every row in 0..given.values.size { given.is_at(row, at) == (is_there and row == only) }
+  claim identical(given.value_at(at), if is_there { some(given.values[only]) } else { none })
 }
