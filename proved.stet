@@ -86,6 +86,19 @@ pub fn combine_by_any_rule(
   counts.combine(amounts, (count, amount) => decide.of(count, amount))
 }
 
+// A claim can't call a closure that has effects, but the types' claims still have to hold.
+pub fn use_closures_with_effects(builder: Builder<Int>, edit seen: List<Int>) -> SparseArray<Int> {
+  built = builder.build_by((earlier, later) => {
+    seen.push(earlier)
+    later
+  })
+
+  built.combine(built, (ours, theirs) => {
+    seen.push(ours else 0)
+    theirs
+  })
+}
+
 // A value whose price isn't 8 bytes, as both Int's and F64's are.
 pub data Flag { is_set: Bool }
 

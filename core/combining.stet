@@ -22,6 +22,15 @@ pub fn combine<A: Plain, B: Plain, C: Plain, E>(
     succeeds == every at: List<Int> { can_decide(left.value_at(at), right.value_at(at), decide) }
   }
 
+  // This doesn't call `decide`, so it also covers one that has effects.
+  claim if succeeds and are_sorted {
+    every at: List<Int>, value: C {
+      if result.holds(at, value) {
+        left.value_at(at) is not none or right.value_at(at) is not none
+      }
+    }
+  }
+
   proof if are_sorted {
     coordinates_ascend(left)
     coordinates_ascend(right)
@@ -33,6 +42,12 @@ pub fn combine<A: Plain, B: Plain, C: Plain, E>(
     invariant 0 <= l <= left.values.size and 0 <= r <= right.values.size
     invariant combined.columns.size == left.columns.size and combined.is_even()
     invariant if are_sorted { is_ahead(left, l, right, r) and is_ahead(right, r, left, l) }
+    invariant every at: List<Int>, value: C {
+      if are_sorted and combined.holds(at, value) {
+        left.value_at(at) is not none or right.value_at(at) is not none
+      }
+    }
+
     invariant if are_sorted {
       every at: List<Int>, value: C {
         combined.holds(at, value)

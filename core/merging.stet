@@ -15,15 +15,25 @@ pub fn Rows.merged<T: Plain, E>(self, merge: fn(T, T) -> T fails E) -> Rows<T> f
 
   claim succeeds == every at: List<Int> { can_fold(@values_at(at, @values.size), merge) }
 
+  // This doesn't call `merge`, so it also covers one that has effects.
+  claim if succeeds {
+    every at: List<Int>, value: T {
+      if result.holds(at, value) { @values_at(at, @values.size).size > 0 }
+    }
+  }
+
   groups = group_rows(@columns, @values.size)
   var so_far = List<T?>.filled(groups.members.size, none)
   for row, value in @values {
     invariant every at: List<Int> {
       every group, member in groups.members {
-        if @is_at(member, at) {
-          identical(folded(@values_at(at, row), merge), so_far[group])
-            and (so_far[group] is none) == (@values_at(at, row).size == 0)
-        }
+        if @is_at(member, at) { identical(folded(@values_at(at, row), merge), so_far[group]) }
+      }
+    }
+
+    invariant every at: List<Int> {
+      every group, member in groups.members {
+        if @is_at(member, at) { (so_far[group] is none) == (@values_at(at, row).size == 0) }
       }
     }
 
