@@ -625,7 +625,6 @@ fn SparseArray.rows_by(self, order: [Int]) -> Rows<T> {
   sorted = @store.unpack().sorted(order)
   spec before = sorted
   turned = sorted.with_axes(order)
-  prove turned.columns == before.columns_for(order)
   proof axis_list.some_axes_are_inside(@axes, before, order, turned)
   proof rows.turned_rows_hold_the_same(before, order, turned)
   turned

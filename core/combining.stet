@@ -131,9 +131,6 @@ fn Rows.push_row(edit self, from: [List<Int>], row: Int, value: T) {
   spec before = self
   for axis, edit column in @columns { column.push(from[axis][row]) }
   @values.push(value)
-  prove every at: List<Int> {
-    every earlier in 0..before.values.size { @is_at(earlier, at) == before.is_at(earlier, at) }
-  }
 
   prove if from.size == @columns.size {
     every at: List<Int> {

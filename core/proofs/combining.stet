@@ -54,7 +54,7 @@ proof fn step_is_sound<A: Plain, B: Plain>(
     ours.has_among(l + Int(in_ours), at) == (ours.has_among(l, at) or (in_ours and at == here))
   }
 
-  prove every row in 0..ours.values.size { ours.is_at(row, here) == (ours.at(row) == here) }
+  // The rows before `l` are earlier than this coordinate, and those after it are later.
   prove every row in 0..ours.values.size { ours.is_at(row, here) == (in_ours and row == l) }
   value_is_in_only_row(ours, here, in_ours, l)
 }

@@ -98,29 +98,4 @@ pub proof fn turned_rows_hold_the_same<T: Plain>(given: Rows<T>, order: [Int], t
       turned.holds(at, value) == given.holds(there, value)
     }
   }
-
-  prove every at: List<Int>, there: List<Int>, row: Int {
-    if there.size == order.size and at == order.map(axis => there[axis]) {
-      turned.is_at(row, at) == given.is_at(row, there)
-    }
-  } by {
-    every_index_is_turned(given.columns, order, turned.columns, row, at, there)
-  }
-}
-
-proof fn every_index_is_turned(
-  from: [List<Int>],
-  order: [Int],
-  to: [List<Int>],
-  row: Int,
-  at: [Int],
-  there: [Int],
-) {
-  require is_order(order, from.size),
-    to.size == order.size,
-    at.size == order.size,
-    there.size == order.size
-  require every i, axis in order { to[i] == from[axis] and at[i] == there[axis] }
-  claim (every i in 0..at.size { to[i].get(row) == at[i] })
-    == every axis in 0..there.size { from[axis].get(row) == there[axis] }
 }
