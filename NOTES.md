@@ -4,6 +4,7 @@
 - **Is a stored zero an entry?** The spec says that converting neither drops nor invents an entry, and a dense level has slots that nobody filled. So here a zero is an entry like any other, and an empty slot isn't one, even if duplicates or a sum cancel out.
 - **Which size model?** The spec asks for a stated one, and doesn't state it. README.md does.
 - **Does the axis order have to be the best one?** The spec only promises the best level types for a given order. Every order is compared for up to six axes, and just three orders for more.
+- **Is a program correct if its own `plus` or merge function may panic,** as `a + b` may? It's proved and released, unless it also has a claim on a function that uses an array. Then Stet proves the package's rule about duplicates for that function, and can only do so for one that never panics. README.md says what to write.
 
 ## Rules that must always hold
 1. Every layout gives the same value at every coordinate.
@@ -13,6 +14,7 @@
 5. The sizes in an explanation are those of the layouts that it names, and the pick is the smallest of them.
 6. Slicing, combining and summing give what they would on the full table, without ever building it.
 7. A coordinate that's outside the array, or a sum that doesn't fit, is refused and never gives me a wrong number.
+8. A correct program that imports the package can be proved and released with no extra step, whichever calls and value types it uses.
 
 ## Other rules
 - If layouts tie, the axis order that comes first wins, counting from the declared one as a dictionary would. Within an order, the outermost level that could be either type is dense.

@@ -64,6 +64,11 @@ A coordinate has an index in `0..size` for each axis, in the order that you decl
 
 Slices, sums and combinations get a layout picked from their own entries. Values can be Int or F64, or a type of yours that `is Value`, as Visits does in tests/building.tests. Axes, layouts, entries, candidates and problems can all be interpolated in a string.
 
+## Releasing your program
+`stet prove` and `stet release` need no extra step, whichever calls, value types and closures you use. If your program has no claims, it proves none of the package's.
+
+If you put a claim on a function that uses an array, Stet proves the package's claims again for your types and closures, which takes about 10 seconds for each type. That needs your type's `plus` and your merge functions not to panic, so add with `checked_add`, and return none or fail if the sum doesn't fit. Otherwise the report says that `folded` isn't proved, and names the line of yours that may panic.
+
 ## The size model
 The root has one slot, and each level turns the slots above it into its own.
 
@@ -100,4 +105,4 @@ The tests compare each operation with a plain Map, in all 48 layouts of three ax
 - That an Int or an F64 is priced at 8 bytes.
 - When `decide` is called, and that a failure in your own `decide` or merge function is passed on.
 - That nothing is expanded, which is tried on axes of 2^62 indexes or more.
-- That the package works from another project. test/outside.sh runs the example above and the demo in one.
+- That a program that imports the package can be proved and released. test/outside.sh does that for the example above, the demo and a few others, each in a fresh project with an empty cache. test/every_call.sh does it for a program that makes every call with four types of value, both with a claim of its own and without.
