@@ -108,18 +108,34 @@ Flag is Value {
   fn plus(self, other: Flag) -> Flag? { Flag { is_set: @is_set or other.is_set } }
 }
 
-// A generic function is proved for the types that it's called with, which are these three.
+// A user's sums may panic, as `+` does if it overflows, and the claims have to allow for that.
+pub data Count { number: Int }
+
+Count is Value {
+  stored_bytes = 8
+  zero = Count { number: 0 }
+  fn plus(self, other: Count) -> Count? { Count { number: @number + other.number } }
+}
+
+pub fn use_closures_that_may_panic(builder: Builder<Int>) -> SparseArray<Int> {
+  built = builder.build_by((earlier, later) => earlier + later)
+  built.combine(built, (ours, theirs) => some((try ours) * (try theirs)))
+}
+
+// A generic function is proved for the types that it's called with, which are these four.
 pub fn use_each_type(
   axes: [Axis],
   count: Entry<Int>,
   amount: Entry<F64>,
   flag: Entry<Flag>,
+  unchecked: Entry<Count>,
   names: [Text],
   layout: [LevelType],
 ) {
   use_every_call(axes, count, names, layout)
   use_every_call(axes, amount, names, layout)
   use_every_call(axes, flag, names, layout)
+  use_every_call(axes, unchecked, names, layout)
 }
 
 fn use_every_call<T: Value>(axes: [Axis], entry: Entry<T>, names: [Text], layout: [LevelType]) {

@@ -2,18 +2,18 @@
 # A program that makes every call is proved and released, with each kind of value and of closure.
 . test/project.sh
 
-# Prints the program. It takes the sum of two Counts, and a claim for the function that makes the
-# calls.
+# Prints the program. It takes a claim for the function that makes the calls.
 program() {
   cat <<END
 import acme/levels { Axis, Builder, LevelType, SparseArray, Value }
 
+// This type's sum may panic.
 type Count { number: Int }
 
 Count is Value {
   stored_bytes = 8
   zero = Count { number: 0 }
-  fn plus(self, other: Count) -> Count? { Count { number: $1 } }
+  fn plus(self, other: Count) -> Count? { Count { number: @number + other.number } }
 }
 
 // This has parts of many kinds, and its sum has a loop.
@@ -40,7 +40,7 @@ fn note_call(edit calls: Int) {
 }
 
 fn make_every_call<T: Value>(value: T) -> SparseArray<T> {
-  $2
+  $1
 
   var builder = Builder<T>.new([Axis { name: "store", size: 3 }, Axis { name: "day", size: 7 }])
   for day in [2, 2, 5] { builder.add([1, day], value) }
@@ -90,13 +90,12 @@ expect_answers() {
 
 # A call that's added to the package has to be added to the program too.
 for call in $(sed -nE 's/^pub fn ([A-Za-z]+\.)?([a-z_0-9]+).*/\2/p' levels.stet); do
-  program "" "" | grep -q "\.$call(" || { echo "the program doesn't call $call" >&2; exit 1; }
+  program "" | grep -q "\.$call(" || { echo "the program doesn't call $call" >&2; exit 1; }
 done
 
-# A program that has no claims isn't asked to prove any of the package's. Those can't be proved for
-# every type: they can't for this Count, whose sum may panic.
+# A program that has no claims isn't asked to prove any of the package's.
 new_project no_claims <<END
-$(program "@number + other.number" "")
+$(program "")
 END
 release_and_run
 if grep "^deps/" proved >&2; then
@@ -107,7 +106,7 @@ expect_answers
 
 # One that relies on the package's claims proves them again, for its own types and closures.
 new_project with_a_claim <<END
-$(program "try @number.checked_add(other.number)" "claim if succeeds { result.has_best_layout() }")
+$(program "claim if succeeds { result.has_best_layout() }")
 END
 release_and_run
 expect_answers
