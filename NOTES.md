@@ -4,7 +4,6 @@
 - **Is a stored zero an entry?** The spec says that converting neither drops nor invents an entry, and a dense level has slots that nobody filled. So here a zero is an entry like any other, and an empty slot isn't one, even if duplicates or a sum cancel out.
 - **Which size model?** The spec asks for a stated one, and doesn't state it. README.md does.
 - **Does the axis order have to be the best one?** The spec only promises the best level types for a given order. Every order is compared for up to six axes, and just three orders for more.
-- **Is a program correct if its own `plus` or merge function may panic,** as `a + b` may? It's proved and released, unless it also has a claim on a function that uses an array. Then Stet proves the package's rule about duplicates for that function, and can only do so for one that never panics. README.md says what to write.
 
 ## Rules that must always hold
 1. Every layout gives the same value at every coordinate.

@@ -67,7 +67,7 @@ Slices, sums and combinations get a layout picked from their own entries. Values
 ## Releasing your program
 `stet prove` and `stet release` need no extra step, whichever calls, value types and closures you use. If your program has no claims, it proves none of the package's.
 
-If you put a claim on a function that uses an array, Stet proves the package's claims again for your types and closures, which takes about 10 seconds for each type. That needs your type's `plus` and your merge functions not to panic, so add with `checked_add`, and return none or fail if the sum doesn't fit. Otherwise the report says that `folded` isn't proved, and names the line of yours that may panic.
+If you put a claim on a function that uses an array, Stet proves the package's claims again for your types and closures, which takes about 10 seconds for each type. Your type's `plus` and your closures may panic, as `a + b` may. Your claims can use `holds`, `added_at` and the other spec functions in levels.stet. To use `is_built_from` with a closure or a function that may fail, take that as a parameter of the function that has the claim.
 
 ## The size model
 The root has one slot, and each level turns the slots above it into its own.
@@ -83,7 +83,7 @@ The model leaves out the axes' names, and the lists' headers and spare capacity.
 No operation visits a cell that has no slot. For four axes, bench/main.stet built an array of a million entries in 0.4 s, and one of ten million in 7 s. Working memory is several times the array's size: its whole run on ten million peaked at 2.3 GB.
 
 ## What's proved
-The proofs are for values of Int, F64 and a one-byte type in proved.stet, and not for a type of yours. They say what a call does if it returns or fails, and not that it never panics.
+The proofs are for values of Int, F64 and two small types in proved.stet, and not for a type of yours. They say what a call does if it returns or fails, and not that it never panics.
 - **Every layout gives the same value at every coordinate,** and none where there's no entry. `get` and `add` refuse just the coordinates that are outside the array, and no operation leaves an entry outside it.
 - **`convert` and `reorder` neither drop nor invent an entry,** and give the layout or order that you asked for. `entries()` lists every entry once, in order of coordinates, and no others.
 - **Duplicates are combined in input order.** A built array has an entry just where values were added, and it's those values merged from first to last. Building fails just when a merge does. For Ints, that's also proved for any merge function that has no effects and can't fail.
@@ -105,4 +105,4 @@ The tests compare each operation with a plain Map, in all 48 layouts of three ax
 - That an Int or an F64 is priced at 8 bytes.
 - When `decide` is called, and that a failure in your own `decide` or merge function is passed on.
 - That nothing is expanded, which is tried on axes of 2^62 indexes or more.
-- That a program that imports the package can be proved and released. test/outside.sh does that for the example above, the demo and a few others, each in a fresh project with an empty cache. test/every_call.sh does it for a program that makes every call with four types of value, both with a claim of its own and without.
+- That a program that imports the package can be proved and released. test/outside.sh does that for the example above, the demo and a few others, each in a fresh project with an empty cache. test/every_call.sh does it for a program that makes every call with four types of value, both with a claim of its own and without. test/with_claims.sh does it for programs that claim what their sums come to.

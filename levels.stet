@@ -85,11 +85,9 @@ pub fn Builder.add(edit self, at: [Int], value: T) fails Problem {
 // Builds an array in the smallest layout found. Values at the same coordinate are added up, in the
 // order that they came.
 pub fn Builder.build(self) -> SparseArray<T> fails Problem {
-  claim if succeeds {
-    result.is_built_from(self, values.add) and result.has_best_layout()
-  }
+  claim if succeeds { result.is_summed_from(self) and result.has_best_layout() }
 
-  claim succeeds == every at: List<Int> { rows.can_fold(@added_at(at), values.add) }
+  claim succeeds == every at: List<Int> { values.can_sum(@added_at(at)) }
 
   @build_by(values.add)
 }
@@ -102,6 +100,14 @@ pub fn Builder.build_by<T: Value, E>(self, merge: fn(T, T) -> T fails E) -> Spar
 
   claim succeeds == every at: List<Int> { rows.can_fold(@added_at(at), merge) }
 
+  // This is for `build`, since a proof can't tell that a function that its claim names is the one
+  // that its code passes, if that may fail.
+  claim if values.adds(merge) {
+    succeeds == every at: List<Int> { values.can_sum(@added_at(at)) }
+      and if succeeds { result.is_summed_from(self) }
+  }
+
+  proof if values.adds(merge) { folds_are_sums(self, merge) }
   arrange(@axes, @rows.merged(merge))
 }
 
@@ -154,6 +160,13 @@ pub spec fn SparseArray.is_built_from<T: Value, E>(
 ) -> Bool {
   @axes == builder.axes and every at: List<Int>, value: T {
     @holds(at, value) == identical(rows.folded(builder.added_at(at), merge), some(value))
+  }
+}
+
+// The same, where it's those values added up in order.
+pub spec fn SparseArray.is_summed_from(self, builder: Builder<T>) -> Bool {
+  @axes == builder.axes and every at: List<Int>, value: T {
+    @holds(at, value) == identical(values.summed(builder.added_at(at)), some(value))
   }
 }
 
@@ -482,20 +495,20 @@ pub fn SparseArray.sum_over(self, names: [Text]) -> SparseArray<T> fails Problem
   claim if succeeds and @entries() returns listed {
     every at: List<Int>, value: T {
       result.holds(at, value)
-        == identical(rows.folded(values_under(listed, left, at), values.add), some(value))
+        == identical(values.summed(values_under(listed, left, at)), some(value))
     }
   }
 
   claim if @entries() returns listed {
     succeeds
       == (axis_list.are_different_axes(@axes, names)
-        and every at: List<Int> { rows.can_fold(values_under(listed, left, at), values.add) })
+        and every at: List<Int> { values.can_sum(values_under(listed, left, at)) })
   }
 
   _ = axis_list.numbers_of(@axes, names)
   kept = rows.every_axis(@axes.size).filter(number => not names.has(@axes[number].name))
   prove rows.every_axis(@axes.size) == range_list(0, @axes.size)
-  arrange(kept.map(number => @axes[number]), @rows_on(kept).merged(values.add))
+  Builder { axes: kept.map(number => @axes[number]), rows: @rows_on(kept) }.build()
 }
 
 // Returns the entries in order of their coordinates, with just their indexes on these axes.
@@ -539,7 +552,7 @@ pub spec fn Entry.is_under(self, axes: [Int], at: [Int]) -> Bool {
 // Adds up all the values, in order of their coordinates.
 pub fn SparseArray.total(self) -> T fails Problem {
   claim if @entries() returns listed {
-    sum = rows.folded([T.zero] + listed.map(entry => entry.value), values.add)
+    sum = values.summed([T.zero] + listed.map(entry => entry.value))
     if succeeds { identical(sum, some(result)) } else { sum is none }
   }
 
@@ -547,9 +560,9 @@ pub fn SparseArray.total(self) -> T fails Problem {
   prove if @entries() returns listed { identical(in_order, listed.map(entry => entry.value)) }
   var total = T.zero
   for done, value in in_order {
-    invariant identical(rows.folded([T.zero] + in_order[..done], values.add), some(total))
+    invariant identical(values.summed([T.zero] + in_order[..done]), some(total))
 
-    proof rows.failure_is_final([T.zero] + in_order, done + 2, values.add)
+    proof values.overflow_is_final([T.zero] + in_order, done + 2)
     total = values.add(total, value)
   }
 

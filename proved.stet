@@ -2,7 +2,6 @@
 // it.
 
 import ./core/layout as layouts
-import ./core/rows
 import ./core/value as values
 import ./levels { Axis, Builder, Entry, LevelType, SparseArray, Value }
 
@@ -60,10 +59,10 @@ pub fn total_is_exact(array: SparseArray<Int>) -> ProofOnly<Bool> {
   proof_only(total == listed.sum(entry => entry.value))
 }
 
-// The same goes for any Ints that are merged by adding, as duplicates and `sum_over`'s values are.
+// The same goes for any Ints that are added up, as duplicates and `sum_over`'s values are.
 proof fn added_ints_are_exact(numbers: [Int]) {
   require every number in numbers { Int.min_value() <= number <= Int.max_value() }
-  claim if rows.folded(numbers, values.add) is some(sum) { sum == numbers.sum() }
+  claim if values.summed(numbers) is some(sum) { sum == numbers.sum() }
 
   if numbers.size > 0 { added_ints_are_exact(numbers[..numbers.size - 1]) }
 }

@@ -68,7 +68,14 @@ pub spec fn Rows.values_at(self, at: [Int], count: Int) -> [T] {
 pub spec fn folded<T: Exact, E>(values: [T], merge: fn(T, T) -> T fails E) -> T? {
   last = try values.last()
   if values.size == 1 { return last }
-  merge(try folded(values[..values.size - 1], merge), last) catch _ { return none }
+  merge_of(try folded(values[..values.size - 1], merge), last, merge)
+}
+
+// It's none if the merge fails or panics. With a plain call, a user would have to prove that their
+// merge never panics, whatever it's given.
+pub spec fn merge_of<T: Exact, E>(earlier: T, later: T, merge: fn(T, T) -> T fails E) -> T? {
+  if merge(earlier, later) returns merged { return merged }
+  none
 }
 
 // Whether no merge fails on the way through these values.
@@ -77,13 +84,6 @@ pub spec fn can_fold<T: Exact, E>(values: [T], merge: fn(T, T) -> T fails E) -> 
 }
 
 // Once a merge has failed, no later value gives an answer.
-pub proof fn failure_is_final<T: Exact, E>(values: [T], count: Int, merge: fn(T, T) -> T fails E) {
-  require 0 < count <= values.size
-  claim if folded(values[..count], merge) is none { folded(values, merge) is none }
-
-  if count < values.size { failure_is_final(values[..values.size - 1], count, merge) }
-}
-
 proof fn failure_at_is_final<T: Plain, E>(
   given: Rows<T>,
   at: [Int],

@@ -1,4 +1,7 @@
+part proofs/value
+
 import ./problem { Problem }
+import ./rows
 import ./sizes { ValueBytes }
 
 // What an array can hold.
@@ -40,15 +43,31 @@ pub F64 is Value {
   }
 }
 
-pub fn add<T: Value>(a: T, b: T) -> T fails Problem {
-  claim if succeeds {
-    identical(some(result), a.plus(b))
-  } else {
-    a.plus(b) is none and fails :overflow
-  }
-
-  a.plus(b) else fail :overflow
+// The sum of two values. It's none if that doesn't fit, or if a user's `plus` panics.
+spec fn sum_of<T: Value>(a: T, b: T) -> T? {
+  if a.plus(b) returns sum { return sum }
+  none
 }
+
+// Adds values from the first to the last. It's none if there are none, or if a sum doesn't fit.
+pub spec fn summed<T: Value>(values: [T]) -> T? {
+  last = try values.last()
+  if values.size == 1 { return last }
+  sum_of(try summed(values[..values.size - 1]), last)
+}
+
+// Whether every running total of these values fits.
+pub spec fn can_sum<T: Value>(values: [T]) -> Bool {
+  values.size == 0 or summed(values) is not none
+}
+
+// Whether a merge function just adds, as `add` does.
+pub spec fn adds<T: Value, E>(merge: fn(T, T) -> T fails E) -> Bool {
+  every a: T, b: T { identical(rows.merge_of(a, b, merge), sum_of(a, b)) }
+}
+
+// A claim on this would have to be proved for a `plus` that may panic, so its callers have them.
+pub fn add<T: Value>(a: T, b: T) -> T fails Problem { a.plus(b) else fail :overflow }
 
 // Adds two values, or returns the only one that's there.
 pub fn add_present<T: Value>(a: T?, b: T?) -> T? fails Problem {

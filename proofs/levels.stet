@@ -1,5 +1,14 @@
 part of levels
 
+proof fn folds_are_sums<T: Value, E>(builder: Builder<T>, merge: fn(T, T) -> T fails E) {
+  require values.adds(merge)
+  claim every at: List<Int> {
+    identical(rows.folded(builder.added_at(at), merge), values.summed(builder.added_at(at)))
+  } by {
+    values.fold_is_sum(builder.added_at(at), merge)
+  }
+}
+
 proof fn packed_types_are_best<T: Value>(array: SparseArray<T>, best: search.Candidate) {
   require best.is_best_for(
     array.store.source.coordinates(),

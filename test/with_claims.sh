@@ -11,14 +11,21 @@ fn totals(builder: Builder<Int>) -> SparseArray<Int> {
   builder.build_by((earlier, later) => earlier + later)
 }
 
+// README.md says to pass the closure like this, if a claim has to name it.
+fn merged<E>(builder: Builder<Int>, merge: fn(Int, Int) -> Int fails E) -> SparseArray<Int> fails E {
+  claim if succeeds { result.is_built_from(builder, merge) }
+
+  builder.build_by(merge)
+}
+
 fn main() {
   var builder = Builder<Int>.new([Axis { name: "day", size: 7 }])
   for amount in [2, 3] { builder.add([1], amount) }
-  Console.print("{totals(builder).entries()}")
+  Console.print("{totals(builder).entries()} {merged(builder, (a, b) => a * b).entries()}")
 }
 END
 release_and_run
-echo "[5 at [1]]" | diff - printed
+echo "[5 at [1]] [6 at [1]]" | diff - printed
 
 new_project own_type <<'END'
 import acme/levels { Axis, Builder, SparseArray, Value }
