@@ -1,3 +1,4 @@
+import ../levels { Value }
 import ./helpers {
   Cell, LayoutNumber, array_of, axis, cube, cube_in, cube_layouts, expect_holds, model_of, pairs_of,
 }
@@ -48,4 +49,19 @@ test "the axes to sum over have to exist, and be different" {
   array = array_of(cube, [([0, 0, 0], 1)])
   expect array.sum_over(["w"]) fails :unknown_axis("w")
   expect array.sum_over(["x", "x"]) fails :repeated_axis("x")
+}
+
+data Warmest { degrees: Int }
+
+Warmest is Value {
+  stored_bytes = 8
+  zero = Warmest { degrees: 0 }
+  fn plus(self, other: Warmest) -> Warmest? { Warmest { degrees: max(@degrees, other.degrees) } }
+}
+
+test "a total adds nothing but the entries" {
+  winter =
+    array_of([axis("day", 2)], [([0], Warmest { degrees: -5 }), ([1], Warmest { degrees: -3 })])
+  expect winter.total() == Warmest { degrees: -3 }
+  expect array_of([axis("i", 2)], [([0], -0.0)]).total().bits() == (-0.0).bits()
 }
