@@ -552,7 +552,8 @@ pub spec fn Entry.is_under(self, axes: [Int], at: [Int]) -> Bool {
 // Adds up all the values, in order of their coordinates.
 pub fn SparseArray.total(self) -> T fails Problem {
   claim if @entries() returns listed {
-    sum = values.summed([T.zero] + listed.map(entry => entry.value))
+    added = listed.map(entry => entry.value)
+    sum = if added.size == 0 { some(T.zero) } else { values.summed(added) }
     if succeeds { identical(sum, some(result)) } else { sum is none }
   }
 

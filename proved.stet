@@ -55,7 +55,7 @@ pub fn total_is_exact(array: SparseArray<Int>) -> ProofOnly<Bool> {
 
   listed = array.entries()
   total = array.total()
-  proof added_ints_are_exact([0] + listed.map(entry => entry.value))
+  proof added_ints_are_exact(listed.map(entry => entry.value))
   proof_only(total == listed.sum(entry => entry.value))
 }
 

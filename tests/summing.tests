@@ -65,3 +65,21 @@ test "a total adds nothing but the entries" {
   expect winter.total() == Warmest { degrees: -3 }
   expect array_of([axis("i", 2)], [([0], -0.0)]).total().bits() == (-0.0).bits()
 }
+
+// A sum of these shows any value that's added, left out or moved, even the zero.
+data Trail { hash: Int }
+
+Trail is Value {
+  stored_bytes = 8
+  zero = Trail { hash: 1 }
+  fn plus(self, other: Trail) -> Trail? { Trail { hash: (@hash * 31 + other.hash) % 1_000_003 } }
+}
+
+test "a total is the sum over every axis, or zero if that has no entry" (
+  cells: List<Cell>,
+  layout: LayoutNumber,
+) {
+  array = array_of(cube, pairs_of(cells).map(((at, hash)) => (at, Trail { hash })))
+    .convert(cube_layouts[layout])
+  expect array.total() == (array.sum_over(["x", "y", "z"]).get([]) else Trail.zero)
+}
