@@ -20,6 +20,6 @@
 - An array may have no axes, and then holds one value or none. An axis may have no indexes.
 - A sum is refused as soon as a running total doesn't fit, even if later values would bring it back.
 - Finite floats that add up to infinity count as overflow. An infinity or a NaN that was supplied is passed on.
-- The total of an array with no entries is zero, but `sum_over` makes no entry where there was nothing to add.
+- The total of an array with no entries is its type's `zero`, but `sum_over` makes no entry where there was nothing to add. `zero` is never added to a value.
 - Axis names are compared exactly, and may be any text.
 - An axis prints as `day in 0..365`, a level as `dense day`, an entry as `2.5 at [9, 1]`, and a candidate as `[dense day] in 2,968 bytes`. An entry can only be printed if its value can.

@@ -559,12 +559,12 @@ pub fn SparseArray.total(self) -> T fails Problem {
 
   in_order = @sorted_rows().values
   prove if @entries() returns listed { identical(in_order, listed.map(entry => entry.value)) }
-  var total = T.zero
-  for done, value in in_order {
-    invariant identical(values.summed([T.zero] + in_order[..done]), some(total))
+  var total = in_order.first() else return T.zero
+  for done in 1..in_order.size {
+    invariant identical(values.summed(in_order[..done]), some(total))
 
-    proof values.overflow_is_final([T.zero] + in_order, done + 2)
-    total = values.add(total, value)
+    proof values.overflow_is_final(in_order, done + 1)
+    total = values.add(total, in_order[done])
   }
 
   total

@@ -8,6 +8,8 @@ import ./sizes { ValueBytes }
 pub trait Value: Plain {
   // What the size model charges for one value.
   const stored_bytes: ValueBytes
+
+  // The total of an array that has no entries. It's never added to anything.
   const zero: Self
 
   // Returns the sum, or none if it doesn't fit.
