@@ -52,3 +52,11 @@ test "with six axes, the best order is found even if no rule of thumb gives it" 
   expect array.bytes() == model_bytes(axes, coordinates, array.layout(), 8)
   expect array.bytes() < array.reorder(axes.map(it => it.name)).bytes()
 }
+
+test "with seven axes too, a tie goes to the order that a dictionary would list first" {
+  sizes = [4, 2, 3, 1, 1, 1, 1]
+  axes = List.filled_by(7, number => axis("a{number}", sizes[number]))
+  array = array_of(axes, [([0, 0, 0, 0, 0, 0, 0], 1), ([1, 0, 1, 0, 0, 0, 0], 1)])
+  expect array.candidates().map(candidate => candidate.bytes) == [96, 96, 112]
+  expect names_in(array.layout()) == ["a0", "a2", "a1", "a3", "a4", "a5", "a6"]
+}
