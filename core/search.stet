@@ -31,8 +31,8 @@ pub spec fn has_every_order(found: [Candidate], rank: Int) -> Bool {
   }
 }
 
-// Returns the candidates, smallest first. In a tie, the order that's nearest to the declared one
-// comes first.
+// Returns the candidates, smallest first. In a tie, they're as a dictionary would list their
+// orders.
 pub fn candidates(
   edit counter: Counter,
   axis_sizes: [Int],
@@ -43,6 +43,12 @@ pub fn candidates(
     and every each in result { each.is_best_for(coordinates, axis_sizes, value_bytes) }
   claim every j in 0..result.size {
     every i in 0..j { result[i].bytes <= result[j].bytes }
+  }
+
+  claim every j in 0..result.size {
+    every i in 0..j {
+      if result[i].bytes == result[j].bytes { result[i].order <= result[j].order }
+    }
   }
 
   claim if axis_sizes.size <= 6 { has_every_order(result, axis_sizes.size) }
