@@ -16,7 +16,7 @@
 8. A correct program that imports the package can be proved and released with no extra step, whichever calls and value types it uses.
 
 ## Other rules
-- If layouts tie, the axis order that comes first wins, counting from the declared one as a dictionary would. Within an order, the outermost level that could be either type is dense.
+- If layouts that were compared tie, the axis order that comes first wins, counting from the declared one as a dictionary would. Within an order, the outermost level that could be either type is dense.
 - An array may have no axes, and then holds one value or none. An axis may have no indexes.
 - A sum is refused as soon as a running total doesn't fit, even if later values would bring it back.
 - Finite floats that add up to infinity count as overflow. An infinity or a NaN that was supplied is passed on.

@@ -31,8 +31,17 @@ pub spec fn has_every_order(found: [Candidate], rank: Int) -> Bool {
   }
 }
 
-// Returns the candidates, smallest first. In a tie, they're as a dictionary would list their
-// orders.
+// Whether the smallest come first, and those that tie are as a dictionary would list their orders.
+pub spec fn are_ranked(found: [Candidate]) -> Bool {
+  every j in 0..found.size {
+    every i in 0..j {
+      found[i].bytes < found[j].bytes
+        or (found[i].bytes == found[j].bytes and found[i].order <= found[j].order)
+    }
+  }
+}
+
+// Returns the candidates, smallest first.
 pub fn candidates(
   edit counter: Counter,
   axis_sizes: [Int],
@@ -41,16 +50,7 @@ pub fn candidates(
   spec coordinates = old counter.coordinates()
   claim result.size > 0
     and every each in result { each.is_best_for(coordinates, axis_sizes, value_bytes) }
-  claim every j in 0..result.size {
-    every i in 0..j { result[i].bytes <= result[j].bytes }
-  }
-
-  claim every j in 0..result.size {
-    every i in 0..j {
-      if result[i].bytes == result[j].bytes { result[i].order <= result[j].order }
-    }
-  }
-
+  claim are_ranked(result)
   claim if axis_sizes.size <= 6 { has_every_order(result, axis_sizes.size) }
 
   orders = orders_to_try(edit counter, axis_sizes.size)
@@ -61,8 +61,13 @@ pub fn candidates(
     found.push(best_for(order, counts_for(edit counter, axis_sizes, order), value_bytes))
   }
 
-  found.sort_by_int(candidate => candidate.bytes)
-  found
+  ranked(found)
+}
+
+fn ranked(found: [Candidate]) -> List<Candidate> {
+  claim is_permutation(result, found) and are_ranked(result)
+
+  found.sorted_by(candidate => (candidate.bytes, candidate.order[..]))
 }
 
 pub fn counts_for(edit counter: Counter, axis_sizes: [Int], order: [Int]) -> List<Counts> {
