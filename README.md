@@ -85,10 +85,10 @@ No operation visits a cell that has no slot. For four axes, bench/main.stet buil
 ## What's proved
 The proofs are for values of Int, F64 and two small types in proved.stet, and not for a type of yours. They say what a call does if it returns or fails, and not that it never panics.
 - **Every layout gives the same value at every coordinate,** and none where there's no entry. `get` and `add` refuse just the coordinates that are outside the array, and no operation leaves an entry outside it.
-- **`convert` and `reorder` neither drop nor invent an entry,** and give the layout or order that you asked for. `entries()` lists every entry once, in order of coordinates, and no others.
+- **`convert` and `reorder` neither drop nor invent an entry,** and give the layout or order that you asked for. They and `bytes_in` are refused just when you don't name each axis once, or for `convert`, when the layout is over `max_bytes`. `entries()` lists every entry once, in order of coordinates, and no others.
 - **Duplicates are combined in input order.** A built array has an entry just where values were added, and it's those values merged from first to last. Building fails just when a merge does. For Ints, that's also proved for any merge function that has no effects and can't fail.
 - **No other level types take less space,** in the axis order of an array that you get from building, `reorder`, a slice, a sum or a combination. With up to six axes, no other order does either, unless you chose the order. That's by the size model, for the array's own entries and its own type's price.
-- **The sizes are the model's.** That goes for `bytes()`, `bytes_in` and each of the `candidates()`, which come smallest first. `convert` never returns a layout over `max_bytes`, or calls one too large that isn't.
+- **The sizes are the model's.** That goes for `bytes()`, `bytes_in` and each of the `candidates()`, which come smallest first.
 - **A slice has just the entries in its range,** and is refused just when the axis or the range isn't in the array.
 - **`sum_over` and `total` add just the right entries, in order of their coordinates.** They're refused just when a running total doesn't fit, or an axis is unknown or named twice.
 - **When `plus` succeeds, each cell has the sum of the two arrays' values there,** or the only one, with the axes matched by name. When `combine` does, each has what `decide` answered. That's proved for Ints combined with floats into Ints, by any `decide` that has no effects and can't fail.
@@ -99,7 +99,7 @@ Before rows are merged or stored, the code checks that they're sorted, that thei
 
 ### Only tested
 The tests compare each operation with a plain Map, in all 48 layouts of three axes, and test/large.stet does so for 200,000 entries. These have no proof:
-- That good input doesn't panic, that `convert`, `reorder`, `bytes_in`, `combine` and `plus` accept it, and which `Problem` a refusal gives.
+- That good input doesn't panic, that `combine` and `plus` accept it, and which `Problem` a refusal gives.
 - `entry_count()`, the text of `explain()`, how ties between layouts are broken, and that the first candidate is the very layout that building gives.
 - Which three orders are compared for more than six axes.
 - That an Int or an F64 is priced at 8 bytes.

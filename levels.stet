@@ -320,12 +320,10 @@ pub fn SparseArray.bytes(self) -> Int {
 
 // Returns what the array's size would be in another layout, or none if that doesn't fit in an Int.
 pub fn SparseArray.bytes_in(self, layout: [LevelType]) -> Int? fails Problem {
-  claim if succeeds {
-    layouts.is_complete(@axes, layout) and sizes.reports(result, @model_bytes(layout))
-  }
+  claim succeeds == layouts.is_complete(@axes, layout)
+  claim if succeeds { sizes.reports(result, @model_bytes(layout)) }
 
-  order = axis_list.order_of(@axes, layouts.names_of(layout))
-  prove order == layouts.model_order(@axes, layout)
+  order = layouts.order_of(@axes, layout)
   prove layouts.kinds_of(layout) == layouts.model_kinds(layout)
   @measure(@store.unpack(), order, layouts.kinds_of(layout))
 }
@@ -386,13 +384,13 @@ pub fn SparseArray.convert(
   layout: [LevelType],
   max_bytes: Int = largest_list,
 ) -> SparseArray<T> fails Problem {
+  claim succeeds == (layouts.is_complete(@axes, layout) and @model_bytes(layout) <= max_bytes)
   claim if succeeds { result.has_same_entries(self) and result.layout() == layout }
-  claim if succeeds { @model_bytes(layout) <= max_bytes }
   claim if fails :too_large { @model_bytes(layout) > max_bytes }
 
-  order = axis_list.order_of(@axes, layouts.names_of(layout))
+  order = layouts.order_of(@axes, layout)
   kinds = layouts.kinds_of(layout)
-  prove order == layouts.model_order(@axes, layout) and kinds == layouts.model_kinds(layout)
+  prove kinds == layouts.model_kinds(layout)
   given = @store.unpack()
   bytes = @measure(given, order, kinds) else fail :too_large
   if bytes > max_bytes { fail :too_large }
@@ -402,6 +400,7 @@ pub fn SparseArray.convert(
 // Returns the same entries with the levels in this order, outermost first, and of the types that
 // take the least space. Coordinates are still written in the order that the axes were declared.
 pub fn SparseArray.reorder(self, names: [Text]) -> SparseArray<T> fails Problem {
+  claim succeeds == axis_list.has_each_name_once(@axes, names)
   claim if succeeds {
     result.has_same_entries(self) and layouts.names_of(result.layout()) == names
   }

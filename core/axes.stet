@@ -106,8 +106,13 @@ pub fn numbers_of(axes: [Axis], names: [Text]) -> List<Int> fails Problem {
   numbers
 }
 
-// The same, for names that have to include every axis.
+pub spec fn has_each_name_once(axes: [Axis], names: [Text]) -> Bool {
+  are_different_axes(axes, names) and every axis in axes { names.has(axis.name) }
+}
+
+// Returns the numbers of all the axes, in the order of these names.
 pub fn order_of(axes: [Axis], names: [Text]) -> List<Int> fails Problem {
+  claim if are_valid(axes) { succeeds == has_each_name_once(axes, names) }
   claim never fails :too_large
   claim if succeeds { rows.is_order(result, axes.size) }
   claim if succeeds {
@@ -115,6 +120,10 @@ pub fn order_of(axes: [Axis], names: [Text]) -> List<Int> fails Problem {
   }
 
   order = numbers_of(axes, names)
+  prove if are_valid(axes) {
+    every number, axis in axes { order.has(number) == names.has(axis.name) }
+  }
+
   for number, axis in axes {
     if not order.has(number) { fail :missing_axis(axis.name) }
   }

@@ -1,7 +1,8 @@
 // Layouts as callers write them, with the axes named.
 
-import ./axes { Axis, are_valid }
+import ./axes as axis_list { Axis, are_valid }
 import ./prefixes { are_counts, prefixes_in_use }
+import ./problem { Problem }
 import ./search { Candidate }
 import ./sizes { Counts, Kind }
 
@@ -98,6 +99,21 @@ pub spec fn is_complete(axes: [Axis], layout: [LevelType]) -> Bool {
     and every level in layout {
       any axis in axes { axis.name == level.axis_name() }
     }
+}
+
+// Returns the number of each level's axis.
+pub fn order_of(axes: [Axis], layout: [LevelType]) -> List<Int> fails Problem {
+  claim if are_valid(axes) { succeeds == is_complete(axes, layout) }
+  claim if are_valid(axes) and succeeds { result == model_order(axes, layout) }
+
+  names = names_of(layout)
+
+  // As many different names as there are axes can't leave one out.
+  proof if is_complete(axes, layout) {
+    pigeonhole(names, name => name, axes.map(axis => axis.name))
+  }
+
+  axis_list.order_of(axes, names)
 }
 
 pub fn level_type(axis: Axis, kind: Kind) -> LevelType {
