@@ -91,7 +91,7 @@ The proofs are for values of Int, F64 and two small types in proved.stet, and no
 - **The sizes are the model's.** That goes for `bytes()`, `bytes_in` and each of the `candidates()`, which come smallest first.
 - **A slice has just the entries in its range,** and is refused just when the axis or the range isn't in the array.
 - **`sum_over` and `total` add just the right entries, in order of their coordinates.** They're refused just when a running total doesn't fit, or an axis is unknown or named twice.
-- **When `plus` succeeds, each cell has the sum of the two arrays' values there,** or the only one, with the axes matched by name. When `combine` does, each has what `decide` answered. That's proved for Ints combined with floats into Ints, by any `decide` that has no effects and can't fail.
+- **When `plus` succeeds, each cell has the sum of the two arrays' values there,** or the only one, with the axes matched by name. When `combine` does, each has what `decide` answered. They're refused just when the arrays' axes or sizes differ, a sum doesn't fit, or `decide` fails. For `combine`, that's proved for Ints combined with floats into Ints, by any `decide` that has no effects and can't fail.
 - **A sum is never a wrong number.** Ints add up exactly or are refused, two finite floats never give an infinity, and adding a supplied infinity or NaN is never refused.
 
 ### Checked on every call
@@ -99,7 +99,7 @@ Before rows are merged or stored, the code checks that they're sorted, that thei
 
 ### Only tested
 The tests compare each operation with a plain Map, in all 48 layouts of three axes, and test/large.stet does so for 200,000 entries. These have no proof:
-- That good input doesn't panic, that `combine` and `plus` accept it, and which `Problem` a refusal gives.
+- That good input doesn't panic, and which `Problem` a refusal gives.
 - `entry_count()`, the text of `explain()`, how ties between layouts are broken, and that the first candidate is the very layout that building gives.
 - Which three orders are compared for more than six axes.
 - That an Int or an F64 is priced at 8 bytes.

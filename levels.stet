@@ -577,6 +577,7 @@ pub fn SparseArray.combine<T: Value, Other: Value, Out: Value, E>(
   other: SparseArray<Other>,
   decide: fn(T?, Other?) -> Out? fails E,
 ) -> SparseArray<Out> fails Problem | E {
+  claim succeeds == @can_combine(other, decide)
   claim if succeeds {
     result.is_combined_from(self, other, decide) and result.has_best_layout()
   }
@@ -604,7 +605,29 @@ pub fn SparseArray.combine<T: Value, Other: Value, Out: Value, E>(
     prove if theirs.value_at(at) is some(value) { theirs.holds(at, value) }
   }
 
+  prove every at: List<Int> {
+    if @can_combine(other, decide) {
+      rows.can_decide(ours.value_at(at), theirs.value_at(at), decide)
+    }
+  } by {
+    spec there = axis_list.same_cell(@axes, at, other.axes)
+    prove if at.size == @axes.size { axis_list.is_same_cell(@axes, at, other.axes, there) }
+  }
+
   arrange(@axes, rows.combine(ours, theirs, decide))
+}
+
+// For claims: the two arrays have the same axes, and `decide` doesn't fail in any cell.
+pub spec fn SparseArray.can_combine<T: Value, Other: Value, Out: Value, E>(
+  self,
+  other: SparseArray<Other>,
+  decide: fn(T?, Other?) -> Out? fails E,
+) -> Bool {
+  axis_list.are_same(@axes, other.axes) and every at: List<Int>, there: List<Int> {
+    if axis_list.is_same_cell(@axes, at, other.axes, there) {
+      rows.can_decide(@value_at(at), other.value_at(there), decide)
+    }
+  }
 }
 
 // For claims: each cell has what `decide` makes of the two arrays' values in that cell.
@@ -645,6 +668,7 @@ fn SparseArray.rows_by(self, order: [Int]) -> Rows<T> {
 
 // Adds two arrays that have the same axes. The result has an entry wherever either of them does.
 pub fn SparseArray.plus(self, other: SparseArray<T>) -> SparseArray<T> fails Problem {
+  claim succeeds == @can_combine(other, values.add_present)
   claim if succeeds {
     result.is_combined_from(self, other, values.add_present) and result.has_best_layout()
   }

@@ -142,8 +142,21 @@ pub spec fn is_same_cell(ours: [Axis], here: [Int], theirs: [Axis], there: [Int]
   }
 }
 
-// Returns where each of `ours` is among `theirs`, which have to be the same axes in some order.
+// The coordinate that a cell has if its axes are declared in another order.
+pub spec fn same_cell(ours: [Axis], here: [Int], theirs: [Axis]) -> [Int] {
+  claim if are_valid(ours) and here.size == ours.size { is_same_cell(ours, here, theirs, result) }
+
+  theirs.map(other => here.get(ours.find_where(axis => axis.name == other.name) else -1) else 0)
+}
+
+// Whether these are the same axes, with the same sizes, in some order.
+pub spec fn are_same(ours: [Axis], theirs: [Axis]) -> Bool {
+  (every axis in ours { theirs.has(axis) }) and every axis in theirs { ours.has(axis) }
+}
+
+// Returns where each of `ours` is among `theirs`.
 pub fn match_up(ours: [Axis], theirs: [Axis]) -> List<Int> fails Problem {
+  claim if are_valid(ours) and are_valid(theirs) { succeeds == are_same(ours, theirs) }
   claim if succeeds {
     ours.size == theirs.size
       and rows.is_order(result, theirs.size)
