@@ -11,7 +11,12 @@ fn totals(builder: Builder<Int>) -> SparseArray<Int> {
   builder.build_by((earlier, later) => earlier + later)
 }
 
-// README.md says to pass the closure like this, if a claim has to name it.
+fn latest(builder: Builder<Int>) -> SparseArray<Int> {
+  claim result.is_built_from(builder, (_, later) => later)
+
+  builder.build_by((_, later) => later)
+}
+
 fn merged<E>(builder: Builder<Int>, merge: fn(Int, Int) -> Int fails E) -> SparseArray<Int> fails E {
   claim if succeeds { result.is_built_from(builder, merge) }
 
@@ -21,11 +26,12 @@ fn merged<E>(builder: Builder<Int>, merge: fn(Int, Int) -> Int fails E) -> Spars
 fn main() {
   var builder = Builder<Int>.new([Axis { name: "day", size: 7 }])
   for amount in [2, 3] { builder.add([1], amount) }
-  Console.print("{totals(builder).entries()} {merged(builder, (a, b) => a * b).entries()}")
+  Console.print("{totals(builder).entries()} {latest(builder).entries()}")
+  Console.print("{merged(builder, (a, b) => a * b).entries()}")
 }
 END
 release_and_run
-echo "[5 at [1]] [6 at [1]]" | diff - printed
+printf '[5 at [1]] [3 at [1]]\n[6 at [1]]\n' | diff - printed
 
 new_project own_type <<'END'
 import acme/levels { Axis, Builder, SparseArray, Value }
@@ -54,3 +60,49 @@ fn main() {
 END
 release_and_run
 echo "[([1], 5)]" | diff - printed
+
+# Stet can't see that the first of these sums ends, or that the second doesn't overflow.
+new_project sums_with_loops <<'END'
+import acme/levels { Axis, Builder, SparseArray, Value }
+
+type Divisor { number: Int }
+
+Divisor is Value {
+  stored_bytes = 8
+  zero = Divisor { number: 0 }
+  fn plus(self, other: Divisor) -> Divisor? {
+    var a = @number, b = other.number
+    while b != 0 { (a, b) = (b, a % b) }
+    Divisor { number: a }
+  }
+}
+
+type Votes { counts: [Int; 3] }
+
+Votes is Value {
+  stored_bytes = 24
+  zero = Votes { counts: [0; 3] }
+  fn plus(self, other: Votes) -> Votes? {
+    var counts = @counts
+    for i in 0..3 { counts[i] += other.counts[i] }
+    Votes { counts }
+  }
+}
+
+fn both<T: Value>(first: T, second: T) -> SparseArray<T> {
+  claim if succeeds { result.has_best_layout() }
+
+  var builder = Builder<T>.new([Axis { name: "day", size: 7 }])
+  builder.add([1], first)
+  builder.add([1], second)
+  builder.build()
+}
+
+fn main() {
+  divisor = both(Divisor { number: 12 }, Divisor { number: 18 }).total()
+  votes = both(Votes { counts: [1, 2, 3] }, Votes { counts: [4, 5, 6] }).total()
+  Console.print("{divisor.number} {votes.counts[2]}")
+}
+END
+release_and_run
+echo "6 9" | diff - printed
