@@ -83,7 +83,7 @@ The model leaves out the axes' names, and the lists' headers and spare capacity.
 No operation visits a cell that has no slot. For four axes, bench/main.stet built an array of a million entries in 0.4 s, and one of ten million in 7 s. Working memory is several times the array's size: its whole run on ten million peaked at 2.3 GB.
 
 ## What's proved
-The proofs are for values of Int, F64 and two small types in proved.stet, and not for a type of yours. They say what a call does if it returns or fails, and not that it never panics.
+The proofs are for values of Int, F64 and three small types in proved.stet, and not for a type of yours. They say what a call does if it returns or fails, and not that it never panics.
 - **Every layout gives the same value at every coordinate,** and none where there's no entry. `get` and `add` refuse just the coordinates that are outside the array, and no operation leaves an entry outside it.
 - **`convert` and `reorder` neither drop nor invent an entry,** and give the layout or order that you asked for. They and `bytes_in` are refused just when you don't name each axis once, or for `convert`, when the layout is over `max_bytes`. `entries()` lists every entry once, in order of coordinates, and no others.
 - **Duplicates are combined in input order.** A built array has an entry just where values were added, and it's those values merged from first to last. Building fails just when a merge does. For Ints, that's also proved for any merge function that has no effects and can't fail.

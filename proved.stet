@@ -121,13 +121,27 @@ pub fn use_closures_that_may_panic(builder: Builder<Int>) -> SparseArray<Int> {
   built.combine(built, (ours, theirs) => some((try ours) * (try theirs)))
 }
 
-// A generic function is proved for the types that it's called with, which are these four.
+// Nor need they be known to end.
+pub data Divisor { number: Int }
+
+Divisor is Value {
+  stored_bytes = 8
+  zero = Divisor { number: 0 }
+  fn plus(self, other: Divisor) -> Divisor? {
+    var a = @number, b = other.number
+    while b != 0 { (a, b) = (b, a % b) }
+    Divisor { number: a }
+  }
+}
+
+// A generic function is proved for the types that it's called with, which are these five.
 pub fn use_each_type(
   axes: [Axis],
   count: Entry<Int>,
   amount: Entry<F64>,
   flag: Entry<Flag>,
   unchecked: Entry<Count>,
+  looping: Entry<Divisor>,
   names: [Text],
   layout: [LevelType],
 ) {
@@ -135,6 +149,7 @@ pub fn use_each_type(
   use_every_call(axes, amount, names, layout)
   use_every_call(axes, flag, names, layout)
   use_every_call(axes, unchecked, names, layout)
+  use_every_call(axes, looping, names, layout)
 }
 
 fn use_every_call<T: Value>(axes: [Axis], entry: Entry<T>, names: [Text], layout: [LevelType]) {
