@@ -4,6 +4,7 @@
 - **Is a stored zero an entry?** The spec says that converting neither drops nor invents an entry, and a dense level has slots that nobody filled. So here a zero is an entry like any other, and an empty slot isn't one, even if duplicates or a sum cancel out.
 - **Which size model?** The spec asks for a stated one, and doesn't state it. README.md does.
 - **Does the axis order have to be the best one?** The spec only promises the best level types for a given order. Every order is compared for up to six axes, and just three orders for more.
+- **May a claim that names its merge function in `is_built_from` need rewording?** That's an exception to rule 8, and README.md gives the wording. The alternative is that no program with a claim can add with a plain `a + b`, in a closure or in its type's `plus`.
 
 ## Rules that must always hold
 1. Every layout gives the same value at every coordinate.

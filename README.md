@@ -67,7 +67,7 @@ Slices, sums and combinations get a layout picked from their own entries. Values
 ## Releasing your program
 `stet prove` and `stet release` need no extra step, whichever calls, value types and closures you use. If your program has no claims, it proves none of the package's.
 
-If you put a claim on a function that uses an array, Stet proves the package's claims again for your types and closures, which takes about 10 seconds for each type. Your type's `plus` and your closures may panic, as `a + b` may. Your claims can use `holds`, `added_at` and the other spec functions in levels.stet. To use `is_built_from` with a closure or a function that may fail, take that as a parameter of the function that has the claim.
+If you put a claim on a function that uses an array, Stet proves the package's claims again for your types and closures, which takes about 10 seconds for each type. Your type's `plus` and your closures may have loops, and may panic, as `a + b` may. Your claims can use `holds`, `added_at` and the other spec functions in levels.stet. If one uses `is_built_from`, make the merge function a parameter of the function that has the claim, since Stet may not see that two mentions of it are the same.
 
 ## The size model
 The root has one slot, and each level turns the slots above it into its own.

@@ -100,8 +100,7 @@ pub fn Builder.build_by<T: Value, E>(self, merge: fn(T, T) -> T fails E) -> Spar
 
   claim succeeds == every at: List<Int> { rows.can_fold(@added_at(at), merge) }
 
-  // This is for `build`, since a proof can't tell that a function that its claim names is the one
-  // that its code passes, if that may fail.
+  // This is for `build`, whose proof can't match an `add` in its claims to the one that it passes.
   claim if values.adds(merge) {
     succeeds == every at: List<Int> { values.can_sum(@added_at(at)) }
       and if succeeds { result.is_summed_from(self) }

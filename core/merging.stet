@@ -65,21 +65,20 @@ pub spec fn Rows.values_at(self, at: [Int], count: Int) -> [T] {
 }
 
 // Merges values from the first to the last. It's none if there are none, or if a merge fails.
-pub spec fn folded<T: Exact, E>(values: [T], merge: fn(T, T) -> T fails E) -> T? {
+pub spec fn folded<T: Plain, E>(values: [T], merge: fn(T, T) -> T fails E) -> T? {
   last = try values.last()
   if values.size == 1 { return last }
   merge_of(try folded(values[..values.size - 1], merge), last, merge)
 }
 
-// It's none if the merge fails or panics. With a plain call, a user would have to prove that their
-// merge never panics, whatever it's given.
-pub spec fn merge_of<T: Exact, E>(earlier: T, later: T, merge: fn(T, T) -> T fails E) -> T? {
-  if merge(earlier, later) returns merged { return merged }
-  none
+// For claims: a merge's answer, or none if it fails. This is an ordinary function, and not a spec
+// function, so that a user needn't prove that their merge always returns.
+pub fn merge_of<T: Plain, E>(earlier: T, later: T, merge: fn(T, T) -> T fails E) -> T? {
+  merge(earlier, later) catch _ { return none }
 }
 
 // Whether no merge fails on the way through these values.
-pub spec fn can_fold<T: Exact, E>(values: [T], merge: fn(T, T) -> T fails E) -> Bool {
+pub spec fn can_fold<T: Plain, E>(values: [T], merge: fn(T, T) -> T fails E) -> Bool {
   values.size == 0 or folded(values, merge) is not none
 }
 

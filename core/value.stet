@@ -45,11 +45,8 @@ pub F64 is Value {
   }
 }
 
-// The sum of two values. It's none if that doesn't fit, or if a user's `plus` panics.
-spec fn sum_of<T: Value>(a: T, b: T) -> T? {
-  if a.plus(b) returns sum { return sum }
-  none
-}
+// For claims: the sum of two values, or none if it doesn't fit.
+fn sum_of<T: Value>(a: T, b: T) -> T? { rows.merge_of(a, b, add) }
 
 // Adds values from the first to the last. It's none if there are none, or if a sum doesn't fit.
 pub spec fn summed<T: Value>(values: [T]) -> T? {
@@ -68,8 +65,15 @@ pub spec fn adds<T: Value, E>(merge: fn(T, T) -> T fails E) -> Bool {
   every a: T, b: T { identical(rows.merge_of(a, b, merge), sum_of(a, b)) }
 }
 
-// A claim on this would have to be proved for a `plus` that may panic, so its callers have them.
-pub fn add<T: Value>(a: T, b: T) -> T fails Problem { a.plus(b) else fail :overflow }
+pub fn add<T: Value>(a: T, b: T) -> T fails Problem {
+  claim if succeeds {
+    identical(some(result), a.plus(b))
+  } else {
+    a.plus(b) is none and fails :overflow
+  }
+
+  a.plus(b) else fail :overflow
+}
 
 // Adds two values, or returns the only one that's there.
 pub fn add_present<T: Value>(a: T?, b: T?) -> T? fails Problem {

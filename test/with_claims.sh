@@ -17,6 +17,9 @@ fn latest(builder: Builder<Int>) -> SparseArray<Int> {
   builder.build_by((_, later) => later)
 }
 
+fn product(a: Int, b: Int) -> Int { a * b }
+
+// README.md says to take the merge as a parameter, which works for a named function too.
 fn merged<E>(builder: Builder<Int>, merge: fn(Int, Int) -> Int fails E) -> SparseArray<Int> fails E {
   claim if succeeds { result.is_built_from(builder, merge) }
 
@@ -27,11 +30,11 @@ fn main() {
   var builder = Builder<Int>.new([Axis { name: "day", size: 7 }])
   for amount in [2, 3] { builder.add([1], amount) }
   Console.print("{totals(builder).entries()} {latest(builder).entries()}")
-  Console.print("{merged(builder, (a, b) => a * b).entries()}")
+  Console.print("{merged(builder, (a, b) => a * b).entries()} {merged(builder, product).entries()}")
 }
 END
 release_and_run
-printf '[5 at [1]] [3 at [1]]\n[6 at [1]]\n' | diff - printed
+printf '[5 at [1]] [3 at [1]]\n[6 at [1]] [6 at [1]]\n' | diff - printed
 
 new_project own_type <<'END'
 import acme/levels { Axis, Builder, SparseArray, Value }
