@@ -3,7 +3,9 @@
 ## Open questions about the spec
 - **Is a stored zero an entry?** The spec says that converting neither drops nor invents an entry, and a dense level has slots that nobody filled. So here a zero is an entry like any other, and an empty slot isn't one, even if duplicates or a sum cancel out.
 - **Which size model?** The spec asks for a stated one, and doesn't state it. README.md does.
-- **Does the axis order have to be the best one?** The spec only promises the best level types for a given order. Every order is compared for up to six axes, and just three orders for more.
+- **Does the axis order have to be the best one?** The spec only promises the best level types for a given order. Every order is compared for up to six axes, and just three orders for more. That can cost a lot: 24 hourly readings from each of 1,000 sensors, with five more axes that describe the sensor, get 1,262,216 bytes, where `reorder` with the hour last gives 243,448. A wider search would make each operation on such an array slower.
+- **Should `convert` have a limit by default?** It has none that memory could meet, so making the demo's sales dense throughout (3.6 TB) stops the program, out of memory, unless I set `max_bytes`. The alternative is a default, which would also refuse some layouts that fit.
+- **Should a program that says `must not panic` be able to use the package?** It can't be released, since the package keeps run-time checks, and that's an exception to rule 8. `must only panic explicitly` works. The alternative is to prove about 100 checks, and to limit how many entries an array may have.
 - **May a claim that names its merge function in `is_built_from` need rewording?** That's an exception to rule 8, and README.md gives the wording. The alternative is that no program with a claim can add with a plain `a + b`, in a closure or in its type's `plus`.
 
 ## Rules that must always hold

@@ -59,13 +59,13 @@ A coordinate has an index in `0..size` for each axis, in the order that you decl
 | `layout()`, `bytes()` | The levels, outermost first, and their size. |
 | `candidates()`, `explain()` | The layouts that were compared, smallest first, as data or as text. |
 | `reorder(axes)` | Stores the array in your axis order, with the best level types for it. |
-| `convert(layout, max_bytes)` | Stores it just as you say, as in `[:dense("hour"), :compressed("sensor")]`. Set the optional `max_bytes` if the layout might not fit in memory. |
+| `convert(layout, max_bytes)` | Stores it just as you say, as in `[:dense("hour"), :compressed("sensor")]`. Set the optional `max_bytes` if the layout might not fit in memory, since running out stops your program. |
 | `bytes_in(layout)` | Says what a layout would take, without building it. |
 
 Slices, sums and combinations get a layout picked from their own entries. Values can be Int or F64, or a type of yours that `is Value`, as Visits does in tests/building.tests. Axes, layouts, entries, candidates and problems can all be interpolated in a string.
 
 ## Releasing your program
-`stet prove` and `stet release` need no extra step, whichever calls, value types and closures you use. If your program has no claims, it proves none of the package's.
+`stet prove` and `stet release` need no extra step, whichever calls, value types and closures you use. If your program has no claims, it proves none of the package's. The package isn't proved never to panic, so code under `must not panic` can't build or read an array.
 
 If you put a claim on a function that uses an array, Stet proves the package's claims again for your types and closures, which takes about 10 seconds for each type. Your type's `plus` and your closures may have loops, and may panic, as `a + b` may. Your claims can use `holds`, `added_at` and the other spec functions in levels.stet. If one uses `is_built_from`, make the merge function a parameter of the function that has the claim, since Stet may not see that two mentions of it are the same.
 
@@ -78,7 +78,7 @@ The root has one slot, and each level turns the slots above it into its own.
 | A compressed level | One for each *prefix* in use, which is a combination of indexes on its axis and those above it | 8 × (slots above + 1) for offsets, and 8 × its slots for indexes |
 | The values | Those of the last level | A value for each slot (8 bytes for Int or F64), and a bit that says whether it's filled, rounded up to 8-byte words |
 
-The model leaves out the axes' names, and the lists' headers and spare capacity. With up to six axes, every order is compared. With more, three are: the declared order, and the axes sorted by how many indexes they use, both ways.
+The model leaves out the axes' names, and the lists' headers and spare capacity. With up to six axes, every order is compared. With more, three are: the declared order, and the axes sorted by how many indexes they use, both ways. The best of those can be several times the size of an order that you choose with `reorder`.
 
 No operation visits a cell that has no slot. For four axes, bench/main.stet built an array of a million entries in 0.4 s, and one of ten million in 7 s. Working memory is several times the array's size: its whole run on ten million peaked at 2.3 GB.
 
