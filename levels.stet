@@ -13,7 +13,7 @@
 
 pub module
 
-part proofs/levels
+part lookups, proofs/levels
 
 import ./core/axes as axis_list
 import ./core/explanation

@@ -170,3 +170,15 @@ pub fn match_up(ours: [Axis], theirs: [Axis]) -> List<Int> fails Problem {
 
   order
 }
+
+// Returns where each of a table's axes is among an array's, which may have others too.
+pub fn find_among(table: [Axis], axes: [Axis]) -> List<Int> fails Problem {
+  var numbers = List<Int>()
+  for axis in table {
+    number = number_of(axes, axis.name)
+    if axes[number].size != axis.size { fail :different_size(axis.name) }
+    numbers.push(number)
+  }
+
+  numbers
+}

@@ -1,7 +1,7 @@
 // Entries as a flat list of rows, which is the form that they have on their way into a layout and
 // out of one.
 
-part combining, merging, sorting, proofs/combining, proofs/sorting
+part applying, combining, merging, sorting, proofs/combining, proofs/sorting
 
 import ./prefixes
 

@@ -96,3 +96,46 @@ pub fn model_bytes(axes: [Axis], coordinates: [List<Int>], layout: [LevelType], 
 
   bytes + price * slots + 8 * ((slots + 63) / 64)
 }
+
+// Returns the same array in each of its layouts.
+pub fn in_every_layout<T: Value>(array: SparseArray<T>) -> List<SparseArray<T>> {
+  names = array.axes.map(each => each.name)
+  choices_of(names.size, names.size)
+    .flat_map(order => layouts_for(order.map(number => names[number])))
+    .map(layout => array.convert(layout))
+}
+
+pub fn entries_of<T: Value>(array: SparseArray<T>) -> List<(List<Int>, T)> {
+  array.entries().map(entry => (entry.at, entry.value))
+}
+
+// A table for the cube has none, some or all of its axes, in any order. These are their numbers.
+pub const table_shapes = [0, 1, 2, 3].flat_map(count => choices_of(count, 3))
+
+// Returns every way to choose `count` of the numbers `0..limit`, one after another.
+fn choices_of(count: Size, limit: Int) -> List<List<Int>> {
+  every_coordinate(List.filled(count, axis("", limit))).filter(it => Set.of(it).size == count)
+}
+
+// Returns a table of this shape that holds what the model does, in one of its layouts.
+pub fn table_in(layout: LayoutNumber, shape: [Int], model: Model) -> SparseArray<Int> {
+  axes = shape.map(number => cube[number])
+  order = cube_layouts[layout].filter(level => {
+    axes.any(each => level == :dense(each.name) or level == :compressed(each.name))
+  })
+
+  array_of(axes, model.map((at, value) => (at, value))).convert(order)
+}
+
+// Counts by product and day.
+pub fn sales() -> SparseArray<Int> {
+  array_of(
+    [axis("product", 3), axis("day", 4)],
+    [([0, 0], 2), ([0, 1], 1), ([0, 3], 4), ([1, 1], 5), ([2, 2], 3), ([2, 3], 0)],
+  )
+}
+
+// Returns an array with one axis, which holds these values from index 0 on.
+pub fn line_of<T: Value>(along: Axis, values: [T]) -> SparseArray<T> {
+  array_of([along], List.filled_by(values.size, index => ([index].list(), values[index])))
+}
