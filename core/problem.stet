@@ -1,4 +1,4 @@
-// Why a call was refused. Each Text is the name of an axis.
+// Why a call was refused. Each Text is the name of an axis, and each List is an entry's coordinate.
 pub type Problem =
   | negative_size(Text)
   | repeated_axis(Text)
@@ -8,6 +8,8 @@ pub type Problem =
   | wrong_index_count(Int)
   | out_of_range(Text, Int)
   | bad_slice(Text, Int, Int)
+  | no_group(List<Int>)
+  | group_out_of_range(List<Int>, Int)
   | overflow
   | too_large
 
@@ -22,6 +24,9 @@ pub Problem is Shown {
       :wrong_index_count(given) => "a coordinate needs one index for each axis, but has {given}"
       :out_of_range(axis, index) => "{index} is outside the axis {axis}"
       :bad_slice(axis, from, to) => "{from}..{to} isn't a range within the axis {axis}"
+      :no_group(at) => "the entry at {at} has no group"
+      :group_out_of_range(at, group) =>
+        "the group {group} of the entry at {at} is outside the new axis"
       :overflow => "a sum is too large for the type of the values"
       :too_large => "the layout would take more than max_bytes"
     }
