@@ -1,6 +1,6 @@
 // Times each operation on made-up sales. Its argument is the number of entries.
 
-import levels { Axis, Builder }
+import levels { Axis, Builder, SparseArray }
 import random
 
 data Usage {}
@@ -14,6 +14,12 @@ fn timed<R, E>(label: Str, work: fn() -> R fails E) -> R fails E {
   outcome = work()
   Console.print("{label.pad_end(10)}{(Clock.monotonic() - start).ms()} ms")
   outcome
+}
+
+fn table_on(axis: Axis, value_at: fn(Int) -> Int) -> SparseArray<Int> {
+  var builder = Builder<Int>.new([axis])
+  for index in 0..axis.size { builder.add([index], value_at(index)) }
+  builder.build()
 }
 
 fn main() {
@@ -45,7 +51,13 @@ fn main() {
   week = timed("slice", () => by_day.slice("day", 0, 7))
   sums = timed("sum_over", () => sales.sum_over(["customer", "product"]))
   doubled = timed("plus", () => sales.plus(by_day))
+  prices = table_on(axes[1], product => 100 + product)
+  revenue = timed("apply", () => sales.apply(prices, (sold, price) => some(sold * (try price))))
+  categories = table_on(axes[1], product => product % 40)
+  category = Axis { name: "category", size: 40 }
+  grouped = timed("group", () => revenue.group("product", categories, category))
   Console.print(timed("explain", () => sales.explain()))
   Console.print("{found} found, {listed} listed, {week.total()} in a week")
   Console.print("{sums.total()} in all, {doubled.total()} when doubled")
+  Console.print("{revenue.total()} in revenue, {grouped.total()} when grouped")
 }

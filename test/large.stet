@@ -16,6 +16,8 @@ fn agrees(array: SparseArray<Int>, model: Map<List<Int>, Int>) -> Bool {
 
 fn mix(earlier: Int, later: Int) -> Int { (earlier * 31 + later) % 1_000_003 }
 
+fn team_of(customer: Int, day: Int) -> Int { ((customer + day) % 7) << 59 }
+
 fn main() -> u8 {
   // Customers have 62-bit ids, so the coordinates don't fit in one sort key.
   var builder = Builder<Int>.new([
@@ -40,6 +42,24 @@ fn main() -> u8 {
     doubled[at] = 2 * value
   }
 
+  // This table has a group for each day and customer, and the other has factors for half of those.
+  axes: List<Axis> = [Axis { name: "day", size: 30 }, Axis { name: "customer", size: 1 << 62 }]
+  var teams = Builder<Int>.new(axes), factors = Builder<Int>.new(axes)
+  for customer in customers {
+    for day in 0..30 {
+      teams.add([day, customer], team_of(customer, day))
+      if day % 2 == 0 { factors.add([day, customer], day + customer % 5) }
+    }
+  }
+
+  var scaled = Map<List<Int>, Int>(), by_team = Map<List<Int>, Int>()
+  for at in model.keys().sorted() {
+    if at[3] % 2 == 0 { scaled[at] = model[at] * (at[3] + at[0] % 5) }
+    to = [team_of(at[0], at[3])] + at[1..]
+    by_team[to] = if by_team.get(to) is some(earlier) { mix(earlier, model[at]) } else { model[at] }
+  }
+
+  team = Axis { name: "team", size: 1 << 62 }
   sales = builder.build_by(mix)
   other =
     sales.convert([:dense("day"), :compressed("customer"), :dense("store"), :dense("product")])
@@ -50,6 +70,8 @@ fn main() -> u8 {
     ("slice", agrees(sales.slice("day", 7, 14), week) and agrees(other.slice("day", 7, 14), week)),
     ("sum_over", agrees(other.sum_over(["day", "product"]), sums)),
     ("plus", agrees(sales.plus(other), doubled)),
+    ("apply", agrees(other.apply(factors.build(), (a, b) => some(a * (try b))), scaled)),
+    ("group_by", agrees(other.group_by("customer", teams.build(), team, mix), by_team)),
   ]
 
   for (name, passed) in checks {
