@@ -13,7 +13,7 @@
 
 pub module
 
-part lookups, proofs/levels
+part lookups, proofs/levels, proofs/lookups
 
 import ./core/axes as axis_list
 import ./core/explanation

@@ -85,11 +85,26 @@ pub fn combine_by_any_rule(
   counts.combine(amounts, (count, amount) => decide.of(count, amount))
 }
 
+pub data Rule { of: fn(Int, F64?) -> F64? }
+
+pub fn apply_any_rule(
+  counts: SparseArray<Int>,
+  prices: SparseArray<F64>,
+  rule: Rule,
+) -> SparseArray<F64> {
+  counts.apply(prices, (count, price) => rule.of(count, price))
+}
+
 // A claim can't call a closure that has effects, but the types' claims still have to hold.
 pub fn use_closures_with_effects(builder: Builder<Int>, edit seen: List<Int>) -> SparseArray<Int> {
   built = builder.build_by((earlier, later) => {
     seen.push(earlier)
     later
+  })
+
+  _ = built.apply(built, (value, found) => {
+    seen.push(value)
+    found
   })
 
   built.combine(built, (ours, theirs) => {
@@ -118,6 +133,7 @@ Count is Value {
 
 pub fn use_closures_that_may_panic(builder: Builder<Int>) -> SparseArray<Int> {
   built = builder.build_by((earlier, later) => earlier + later)
+  _ = built.apply(built, (value, found) => some(value * (try found)))
   built.combine(built, (ours, theirs) => some((try ours) * (try theirs)))
 }
 
@@ -161,6 +177,7 @@ fn use_every_call<T: Value>(axes: [Axis], entry: Entry<T>, names: [Text], layout
   _ = array.slice_at(names[0], entry.at[0])
   _ = array.sum_over(names).total()
   _ = array.plus(array)
+  _ = array.apply(array, (value, found) => values.add_present(value, found))
   _ = array.candidates()
   _ = layout_is_unseen(array, layout, entry.at)
   _ = nothing_beats_reorder(array, layout)

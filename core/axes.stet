@@ -171,14 +171,29 @@ pub fn match_up(ours: [Axis], theirs: [Axis]) -> List<Int> fails Problem {
   order
 }
 
+// Whether an array has each of a table's axes, in the same size.
+pub spec fn are_among(table: [Axis], axes: [Axis]) -> Bool {
+  every axis in table { axes.has(axis) }
+}
+
 // Returns where each of a table's axes is among an array's, which may have others too.
 pub fn find_among(table: [Axis], axes: [Axis]) -> List<Int> fails Problem {
+  claim if are_valid(axes) { succeeds == are_among(table, axes) }
+  claim if succeeds { are_places(result, table, axes) }
+
   var numbers = List<Int>()
-  for axis in table {
+  for done, axis in table {
+    invariant are_places(numbers, table[..done], axes)
+
     number = number_of(axes, axis.name)
     if axes[number].size != axis.size { fail :different_size(axis.name) }
     numbers.push(number)
   }
 
   numbers
+}
+
+pub spec fn are_places(numbers: [Int], table: [Axis], axes: [Axis]) -> Bool {
+  numbers.size == table.size
+    and every i, number in numbers { 0 <= number < axes.size and axes[number] == table[i] }
 }

@@ -1,7 +1,7 @@
 // Entries as a flat list of rows, which is the form that they have on their way into a layout and
 // out of one.
 
-part applying, combining, merging, sorting, proofs/combining, proofs/sorting
+part combining, merging, sorting, proofs/combining, proofs/sorting
 
 import ./prefixes
 
@@ -95,6 +95,28 @@ pub fn Rows.select(self, chosen: [Int]) -> Rows<T> {
 // Returns the same rows with just these axes, in this order.
 pub fn Rows.with_axes(take self, axes: [Int]) -> Rows<T> {
   Rows { columns: axes.map(axis => @columns[axis]), values: @values }
+}
+
+// Returns the rows that have an item in `values`, with that as their value.
+pub fn Rows.with_values<T: Plain, New: Plain>(self, values: [New?]) -> Rows<New> {
+  claim result.columns.size == @columns.size
+  claim every at: List<Int>, value: New {
+    result.holds(at, value)
+      == any row in 0..values.size { at == @at(row) and identical(values[row], some(value)) }
+  }
+
+  var kept = Rows<New>.new(@columns.size)
+  for row, each in values {
+    invariant kept.columns.size == @columns.size and kept.is_even()
+    invariant every at: List<Int>, value: New {
+      kept.holds(at, value)
+        == any done in 0..row { at == @at(done) and identical(values[done], some(value)) }
+    }
+
+    if each is some(value) { kept.push_row(@columns, row, value) }
+  }
+
+  kept
 }
 
 // Makes `first` the index 0 of an axis.
