@@ -109,6 +109,30 @@ pub spec fn SparseArray.answer_at<T: Value, Found: Value, Out: Value, E>(
 // table. Values that land in one cell are added up, in order of their old coordinates.
 pub fn SparseArray.group(self, name: Str, table: SparseArray<Int>, into: Axis) -> SparseArray<T>
     fails Problem {
+  claim if succeeds {
+    result.axes == axis_list.replaced(@axes, name, into) and result.has_best_layout()
+  }
+
+  claim if succeeds and @entries() returns listed {
+    every at: List<Int>, value: T {
+      result.holds(at, value)
+        == identical(values.summed(values_landing(listed, @axes, name, table, at)), some(value))
+    }
+  }
+
+  claim if @entries() returns listed {
+    succeeds
+      == (@can_group(name, table, into) and every at: List<Int> {
+        values.can_sum(values_landing(listed, @axes, name, table, at))
+      })
+  }
+
+  claim if fails problem
+      and axis_list.suit_grouping(@axes, name, table.axes, into)
+      and not @can_group(name, table, into) {
+    @names_first_stray(problem, table, into)
+  }
+
   @regrouped(name, table, into).build()
 }
 
@@ -120,41 +144,168 @@ pub fn SparseArray.group_by<T: Value, E>(
   into: Axis,
   merge: fn(T, T) -> T fails E,
 ) -> SparseArray<T> fails Problem | E {
+  claim if succeeds and @entries() returns listed {
+    every at: List<Int>, value: T {
+      result.holds(at, value) == identical(
+        rows.folded(values_landing(listed, @axes, name, table, at), merge),
+        some(value),
+      )
+    }
+  }
+
+  claim if @entries() returns listed {
+    succeeds
+      == (@can_group(name, table, into) and every at: List<Int> {
+        rows.can_fold(values_landing(listed, @axes, name, table, at), merge)
+      })
+  }
+
+  // This doesn't call `merge`, so it also covers one that has effects.
+  claim if succeeds {
+    result.axes == axis_list.replaced(@axes, name, into) and result.has_best_layout()
+  }
+
   @regrouped(name, table, into).build_by(merge)
+}
+
+// For claims: the axes fit, and every entry finds a group on the new axis.
+pub spec fn SparseArray.can_group(self, name: Str, table: SparseArray<Int>, into: Axis) -> Bool {
+  axis_list.suit_grouping(@axes, name, table.axes, into)
+    and every at: List<Int> { not @is_stray(at, table, into) }
+}
+
+// For claims: there's an entry at this coordinate, and it finds no group on the new axis.
+pub spec fn SparseArray.is_stray(self, at: [Int], table: SparseArray<Int>, into: Axis) -> Bool {
+  @value_at(at) is not none and not is_group(table.value_for(@axes, at), into)
+}
+
+// For claims: a problem has the first stray entry's coordinate, and says what that looked up.
+pub spec fn SparseArray.names_first_stray(
+  self,
+  problem: Problem,
+  table: SparseArray<Int>,
+  into: Axis,
+) -> Bool {
+  match problem {
+    :no_group(at) => @is_first_stray(at, table, into) and table.value_for(@axes, at) is none
+    :group_out_of_range(at, group) =>
+      @is_first_stray(at, table, into) and table.value_for(@axes, at) == group
+    else => false
+  }
+}
+
+pub spec fn SparseArray.is_first_stray(
+  self,
+  at: [Int],
+  table: SparseArray<Int>,
+  into: Axis,
+) -> Bool {
+  @is_stray(at, table, into) and every earlier: List<Int> {
+    if earlier < at { not @is_stray(earlier, table, into) }
+  }
+}
+
+// For claims: the values, in order, of the entries that land at `at` when an axis is grouped.
+pub spec fn values_landing<T: Value>(
+  entries: [Entry<T>],
+  axes: [Axis],
+  name: Str,
+  table: SparseArray<Int>,
+  at: [Int],
+) -> [T] {
+  entries.filter(entry => lands_at(entry.at, axes, name, table, at)).map(entry => entry.value)
+}
+
+// For claims: `to` is `from` with the group that it looks up in place of its index on this axis.
+pub spec fn lands_at(
+  from: [Int],
+  axes: [Axis],
+  name: Str,
+  table: SparseArray<Int>,
+  to: [Int],
+) -> Bool {
+  to.size == axes.size and every number, axis in axes {
+    to[number] == if axis.name == name { table.value_for(axes, from) } else { from.get(number) }
+  }
 }
 
 // Returns the entries at their new coordinates, in order of their old ones. None is merged yet, so
 // an entry without a proper group is refused before any sum is.
 fn SparseArray.regrouped(self, name: Str, table: SparseArray<Int>, into: Axis) -> Builder<T>
     fails Problem {
+  claim succeeds == @can_group(name, table, into)
+  claim if succeeds { result.axes == axis_list.replaced(@axes, name, into) }
+  claim if succeeds and @entries() returns listed {
+    every at: List<Int> {
+      identical(result.added_at(at), values_landing(listed, @axes, name, table, at))
+    }
+  }
+
+  claim if fails problem and axis_list.suit_grouping(@axes, name, table.axes, into) {
+    @names_first_stray(problem, table, into)
+  }
+
   number = axis_list.number_of(@axes, name)
   numbers = axis_list.find_among(table.axes, @axes)
   if not numbers.has(number) { fail :missing_axis(name) }
-  var axes = copy @axes
-  axes[number] = into
-  axis_list.check_axes(axes)
+  axes = axis_list.replace_at(@axes, number, into)
 
   var given = @sorted_rows()
   spec before = given
-  given.columns[number] = groups_of(given, table.look_up(given, numbers, proof_only(@axes)), into)
   proof rows_are_entries(self, before)
+  proof rows.coordinates_ascend(before)
+  given.columns[number] = @groups_for(given, table, numbers, into)
   proof moved_rows_are_inside(@axes, before, number, into, given)
+  proof if @entries() returns listed {
+    prove is_list_of(listed, before)
+    rows_have_landed(listed, @axes, name, table, before, number, given)
+  }
+
   Builder { axes, rows: given }
 }
 
-// Returns the group that each row found, or refuses the first that isn't an index of `into`.
-fn groups_of<T: Value>(given: Rows<T>, found: [Int?], into: Axis) -> List<Int> fails Problem {
-  claim succeeds == every each in found { is_group(each, into) }
-  claim if succeeds {
-    result.size == found.size and every row, group in result { found[row] == group }
+// Returns the group of each row, or refuses the first that has none on the new axis. The rows are
+// this array's entries, in order of coordinates.
+fn SparseArray.groups_for(
+  self,
+  given: Rows<T>,
+  table: SparseArray<Int>,
+  numbers: [Int],
+  into: Axis,
+) -> List<Int> fails Problem {
+  proved require axis_list.are_places(numbers, table.axes, @axes)
+  proved require given.is_even() and given.columns.size == @axes.size
+  proved require given.is_in_order()
+  proved require every row in 0..given.values.size { @value_at(given.at(row)) is not none }
+  proved require every at: List<Int> {
+    if @value_at(at) is not none {
+      any row in 0..given.values.size { at == given.at(row) }
+    }
   }
 
-  var groups = List<Int>()
-  for row, each in found {
-    invariant groups.size == row
-    invariant every done, group in groups { found[done] == group and 0 <= group < into.size }
+  claim succeeds == every at: List<Int> { not @is_stray(at, table, into) }
+  claim if succeeds {
+    result.size == given.values.size and every row, group in result {
+      table.value_for(@axes, given.at(row)) == group and 0 <= group < into.size
+    }
+  }
 
-    group = each else fail :no_group(given.coordinate(row))
+  claim if fails problem { @names_first_stray(problem, table, into) }
+
+  var groups = List<Int>()
+  for row, found in table.look_up(given, numbers, proof_only(@axes)) {
+    invariant groups.size == row
+    invariant every done, group in groups {
+      table.value_for(@axes, given.at(done)) == group and 0 <= group < into.size
+    }
+
+    prove every earlier: List<Int> {
+      if earlier < given.at(row) { not @is_stray(earlier, table, into) }
+    }
+
+    prove found == table.value_for(@axes, given.at(row))
+    prove @is_stray(given.at(row), table, into) == not is_group(found, into)
+    group = found else fail :no_group(given.coordinate(row))
     if not (0 <= group < into.size) { fail :group_out_of_range(given.coordinate(row), group) }
     groups.push(group)
   }

@@ -75,6 +75,16 @@ pub fn build_by_any_merge(builder: Builder<Int>, merge: Merge) -> SparseArray<In
   builder.build_by((earlier, later) => merge.of(earlier, later))
 }
 
+pub fn group_by_any_merge(
+  counts: SparseArray<Int>,
+  name: Str,
+  table: SparseArray<Int>,
+  into: Axis,
+  merge: Merge,
+) -> SparseArray<Int> {
+  counts.group_by(name, table, into, (earlier, later) => merge.of(earlier, later))
+}
+
 pub data Decide { of: fn(Int?, F64?) -> Int? }
 
 pub fn combine_by_any_rule(
@@ -98,6 +108,11 @@ pub fn apply_any_rule(
 // A claim can't call a closure that has effects, but the types' claims still have to hold.
 pub fn use_closures_with_effects(builder: Builder<Int>, edit seen: List<Int>) -> SparseArray<Int> {
   built = builder.build_by((earlier, later) => {
+    seen.push(earlier)
+    later
+  })
+
+  _ = built.group_by("day", built, built.axes[0], (earlier, later) => {
     seen.push(earlier)
     later
   })
@@ -133,6 +148,7 @@ Count is Value {
 
 pub fn use_closures_that_may_panic(builder: Builder<Int>) -> SparseArray<Int> {
   built = builder.build_by((earlier, later) => earlier + later)
+  _ = built.group_by("day", built, built.axes[0], (earlier, later) => earlier + later)
   _ = built.apply(built, (value, found) => some(value * (try found)))
   built.combine(built, (ours, theirs) => some((try ours) * (try theirs)))
 }
@@ -178,6 +194,9 @@ fn use_every_call<T: Value>(axes: [Axis], entry: Entry<T>, names: [Text], layout
   _ = array.sum_over(names).total()
   _ = array.plus(array)
   _ = array.apply(array, (value, found) => values.add_present(value, found))
+  groups = Builder<Int>.new(axes).build()
+  _ = array.group(names[0], groups, axes[0])
+  _ = array.group_by(names[0], groups, axes[0], values.add)
   _ = array.candidates()
   _ = layout_is_unseen(array, layout, entry.at)
   _ = nothing_beats_reorder(array, layout)

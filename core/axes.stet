@@ -197,3 +197,38 @@ pub spec fn are_places(numbers: [Int], table: [Axis], axes: [Axis]) -> Bool {
   numbers.size == table.size
     and every i, number in numbers { 0 <= number < axes.size and axes[number] == table[i] }
 }
+
+// Whether a table with these axes can group the axis with this name into a new one.
+pub spec fn suit_grouping(axes: [Axis], name: Str, table: [Axis], into: Axis) -> Bool {
+  are_among(table, axes)
+    and (any axis in table { axis.name == name })
+    and can_replace(axes, name, into)
+}
+
+pub spec fn can_replace(axes: [Axis], name: Str, into: Axis) -> Bool {
+  into.size >= 0 and every axis in axes { axis.name == name or axis.name != into.name }
+}
+
+// The same axes, with another in place of the one that has this name.
+pub spec fn replaced(axes: [Axis], name: Str, into: Axis) -> [Axis] {
+  axes.map(axis => if axis.name == name { into } else { axis })
+}
+
+// Returns the same axes, with another in place of one. It may have that one's name.
+pub fn replace_at(axes: [Axis], number: Int, into: Axis) -> List<Axis> fails Problem {
+  require 0 <= number < axes.size
+  spec name = axes[number].name
+  claim if succeeds {
+    are_valid(result) and result == axes.with_item_at(number, into)
+  }
+
+  claim if are_valid(axes) {
+    succeeds == can_replace(axes, name, into)
+      and if succeeds { result == replaced(axes, name, into) }
+  }
+
+  var changed = copy axes
+  changed[number] = into
+  check_axes(changed)
+  changed
+}

@@ -39,3 +39,66 @@ proof fn moved_rows_are_inside<T: Value>(
     }
   }
 }
+
+// `moved` is `before` with each row's group in place of its index on one axis.
+proof fn rows_have_landed<T: Value>(
+  entries: [Entry<T>],
+  axes: [Axis],
+  name: Str,
+  table: SparseArray<Int>,
+  before: Rows<T>,
+  number: Int,
+  moved: Rows<T>,
+) {
+  require is_list_of(entries, before), before.is_even(), before.columns.size == axes.size
+  require axis_list.are_valid(axes), 0 <= number < axes.size, axes[number].name == name
+  require identical(moved.values, before.values), moved.columns.size == axes.size, moved.is_even()
+  require moved.columns == before.columns.with_item_at(number, moved.columns[number])
+  require every row, group in moved.columns[number] {
+    table.value_for(axes, before.at(row)) == group
+  }
+
+  claim every at: List<Int> {
+    identical(
+      moved.values_at(at, moved.values.size),
+      values_landing(entries, axes, name, table, at),
+    )
+  } by {
+    prove every row, entry in entries {
+      moved.is_at(row, at) == lands_at(entry.at, axes, name, table, at)
+    } by {
+      prove entry.at == before.at(row)
+    }
+
+    rows_have_values_where(
+      moved,
+      entries,
+      at,
+      entries.size,
+      entry => lands_at(entry.at, axes, name, table, at),
+    )
+  }
+}
+
+proof fn rows_have_values_where<T: Value>(
+  given: Rows<T>,
+  entries: [Entry<T>],
+  at: [Int],
+  count: Int,
+  is_there: fn(Entry<T>) -> Bool,
+) {
+  require 0 <= count <= entries.size, given.values.size == entries.size
+  require every row, entry in entries {
+    identical(given.values[row], entry.value) and given.is_at(row, at) == is_there(entry)
+  }
+
+  decreases count
+  claim identical(
+    given.values_at(at, count),
+    entries[..count].filter(is_there).map(entry => entry.value),
+  )
+
+  if count > 0 {
+    rows_have_values_where(given, entries, at, count - 1, is_there)
+  }
+}

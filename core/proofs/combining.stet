@@ -12,13 +12,13 @@ spec fn is_ahead<A: Plain, B: Plain>(ours: Rows<A>, next: Int, theirs: Rows<B>, 
   }
 }
 
-spec fn Rows.is_in_order(self) -> Bool {
+pub spec fn Rows.is_in_order(self) -> Bool {
   every j in 0..@values.size {
     every i in 0..j { @at(i) < @at(j) }
   }
 }
 
-proof fn coordinates_ascend<T: Plain>(given: Rows<T>) {
+pub proof fn coordinates_ascend<T: Plain>(given: Rows<T>) {
   require given.is_even(), ascends(given.columns, given.values.size)
   claim given.is_in_order()
 
