@@ -67,6 +67,114 @@ proof fn added_ints_are_exact(numbers: [Int]) {
   if numbers.size > 0 { added_ints_are_exact(numbers[..numbers.size - 1]) }
 }
 
+// No sale is lost or counted twice: grouped Ints add up to just what they did before.
+pub fn grouping_keeps_the_sum(
+  array: SparseArray<Int>,
+  name: Str,
+  table: SparseArray<Int>,
+  into: Axis,
+) -> ProofOnly<Bool> {
+  claim if succeeds { result }
+
+  listed = array.entries()
+  grouped = array.group(name, table, into)
+  cells = grouped.entries()
+  prove every cell in cells {
+    cell.value == levels.values_landing(listed, array.axes, name, table, cell.at).sum()
+  } by {
+    prove grouped.holds(cell.at, cell.value)
+    added_ints_are_exact(levels.values_landing(listed, array.axes, name, table, cell.at))
+  }
+
+  prove every entry in listed {
+    any cell in cells { levels.lands_at(entry.at, array.axes, name, table, cell.at) }
+  } by {
+    spec to = landing(entry.at, array.axes, name, table)
+    spec landed = levels.values_landing(listed, array.axes, name, table, to)
+    prove array.holds(entry.at, entry.value)
+    prove not array.is_stray(entry.at, table, into)
+    prove table.value_for(array.axes, entry.at) is not none
+    prove levels.lands_at(entry.at, array.axes, name, table, to)
+    prove landed.size > 0
+    prove values.can_sum(landed)
+    prove values.summed(landed) is some(sum) and grouped.holds(to, sum)
+  }
+
+  proof landed_sums_add_up(listed, cells, array.axes, name, table)
+  proof_only(cells.sum(cell => cell.value) == listed.sum(entry => entry.value))
+}
+
+spec fn landing(from: [Int], axes: [Axis], name: Str, table: SparseArray<Int>) -> [Int] {
+  range_list(0, axes.size).map(number => {
+    (if axes[number].name == name { table.value_for(axes, from) } else { from.get(number) }) else 0
+  })
+}
+
+// If each entry lands in just one cell, adding up cell by cell counts each entry once.
+proof fn landed_sums_add_up(
+  entries: [Entry<Int>],
+  cells: [Entry<Int>],
+  axes: [Axis],
+  name: Str,
+  table: SparseArray<Int>,
+) {
+  require every j in 0..cells.size {
+    every i in 0..j { cells[i].at < cells[j].at }
+  }
+
+  require every entry in entries {
+    any cell in cells { levels.lands_at(entry.at, axes, name, table, cell.at) }
+  }
+
+  require every cell in cells {
+    cell.value == levels.values_landing(entries, axes, name, table, cell.at).sum()
+  }
+
+  claim cells.sum(cell => cell.value) == entries.sum(entry => entry.value)
+
+  prove every entry in entries {
+    entry.value == cells.sum(cell => share(entry, cell, axes, name, table))
+  } by {
+    spec own =
+      cells.find_where(cell => levels.lands_at(entry.at, axes, name, table, cell.at)) else 0
+    prove every i, cell in cells {
+      if levels.lands_at(entry.at, axes, name, table, cell.at) { cell.at == cells[own].at }
+    }
+
+    sum_differs_at(cells, own, cell => share(entry, cell, axes, name, table), _ => 0)
+    sum_bounds(cells, _ => 0, 0, 0)
+  }
+
+  prove every cell in cells {
+    cell.value == entries.sum(entry => share(entry, cell, axes, name, table))
+  } by {
+    filter_sum(
+      entries,
+      entry => levels.lands_at(entry.at, axes, name, table, cell.at),
+      entry => entry.value,
+    )
+  }
+
+  sum_by_rows_or_columns(
+    entries,
+    cells,
+    (entry, cell) => share(entry, cell, axes, name, table),
+    entry => entry.value,
+    cell => cell.value,
+  )
+}
+
+// What an entry adds to a cell.
+spec fn share(
+  entry: Entry<Int>,
+  cell: Entry<Int>,
+  axes: [Axis],
+  name: Str,
+  table: SparseArray<Int>,
+) -> Int {
+  if levels.lands_at(entry.at, axes, name, table, cell.at) { entry.value } else { 0 }
+}
+
 // A function that takes a closure is proved for the closures that it's given, and this one could be
 // any function.
 pub data Merge { of: fn(Int, Int) -> Int }
