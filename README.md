@@ -42,6 +42,72 @@ place  bytes  levels
 ```
 demo/main.stet does more, with a year of sales in four dimensions.
 
+## Lookup tables
+A *table* is an ordinary array whose axes are among another's, matched by name, in any order. It may have all of them, or none. Each entry *looks up* the table's value at its own indexes on those axes. This report uses three tables to get revenue by category and month:
+
+```stet
+import acme/levels { Axis, Builder, SparseArray }
+
+data NoPrice {}
+
+fn table_on(axis: Axis, values: [Int]) -> SparseArray<Int> {
+  var builder = Builder<Int>.new([axis])
+  for index, value in values { builder.add([index], value) }
+  builder.build()
+}
+
+fn main() {
+  product = Axis { name: "product", size: 3 }
+  day = Axis { name: "day", size: 59 }
+  var sales = Builder<Int>.new([
+    Axis { name: "customer", size: 1_000 },
+    product,
+    Axis { name: "store", size: 2 },
+    day,
+  ])
+
+  sales.add([7, 0, 0, 4], 2)  // Customer 7 bought two of product 0, in store 0, on day 4.
+  sales.add([512, 1, 1, 30], 1)
+  sales.add([7, 1, 0, 31], 3)
+  sales.add([90, 2, 1, 45], 1)
+
+  cents = table_on(product, [250, 400, 1_999])
+  categories = table_on(product, [0, 0, 1])
+  months = table_on(day, List.filled(31, 0) + List.filled(28, 1))
+
+  // Answering none would drop a sale that has no price, so this rule fails instead.
+  revenue = sales.build()
+    .apply(cents, (count, price) => some(count * (price else fail NoPrice {})))
+    .group("product", categories, Axis { name: "category", size: 2 })
+    .group("day", months, Axis { name: "month", size: 2 })
+    .sum_over(["customer", "store"])
+
+  for entry in revenue.entries() {
+    Console.print("category {entry.at[0]}, month {entry.at[1]}: {entry.value} cents")
+  }
+}
+```
+It prints this:
+```text
+category 0, month 0: 900 cents
+category 0, month 1: 1200 cents
+category 1, month 1: 1999 cents
+```
+- **`apply(table, rule)`** calls your rule once for each entry, in order of coordinates, with its value and what it looks up, which is none if the table has no entry there. The rule answers with the cell's new value, or none for no entry, and its failure is passed on. The array, the table and the result may hold different types.
+- **`group(axis, table, into)`** replaces an axis with `into`, which may keep its name. Each entry's index there is the Int that it looks up. The table has to have the grouped axis, and may have others, as when a product changes category during the year. Values that land in one cell are added in order of their old coordinates, and a cell where nothing lands has no entry.
+- **`group_by(axis, table, into, merge)`** does the same with your own rule, such as `(a, b) => max(a, b)` for each month's peak. Its failure is passed on.
+
+Grouping never drops an entry. It's refused instead, before anything is added or merged, and cells of the table that no entry looks up don't matter. Axes are checked even if there are no entries.
+
+| Problem | Why |
+|-|-|
+| `:unknown_axis(name)` | The array lacks one of the table's axes, or the one to group. |
+| `:different_size(name)` | The table has that axis in another size. |
+| `:missing_axis(name)` | The table lacks the axis to group. |
+| `:repeated_axis(name)`, `:negative_size(name)` | The new axis has another axis's name, or a negative size. |
+| `:no_group(at)`, `:group_out_of_range(at, group)` | The entry at `at` finds no group, or one outside the new axis. It's the first that does either, in order of coordinates. |
+| `:overflow` | A running total in `group` doesn't fit. |
+
 ## Calls
 A coordinate has an index in `0..size` for each axis, in the order that you declared the axes, whatever the layout is. An array never changes, and each operation returns a new one. A refused call fails with a `Problem`, such as `:out_of_range("hour", 24)` or `:overflow`.
 
@@ -56,13 +122,14 @@ A coordinate has an index in `0..size` for each axis, in the order that you decl
 | `sum_over(axes)`, `total()` | Sums over some axes, or everything. Values are added in order of their coordinates, so even floats come out the same in every layout. |
 | `plus(other)` | Adds two arrays that have the same axes, matched by name. |
 | `combine(other, decide)` | Calls `decide` with two optional values wherever either array has an entry, and stores its answer unless that's none. `(a, b) => some((try a) * (try b))` multiplies. |
+| `apply(table, rule)`, `group(axis, table, into)`, `group_by(…, merge)` | Use a [lookup table](#lookup-tables), which is never repeated along the axes that it lacks. |
 | `layout()`, `bytes()` | The levels, outermost first, and their size. |
 | `candidates()`, `explain()` | The layouts that were compared, smallest first, as data or as text. |
 | `reorder(axes)` | Stores the array in your axis order, with the best level types for it. |
 | `convert(layout, max_bytes)` | Stores it just as you say, as in `[:dense("hour"), :compressed("sensor")]`. Set the optional `max_bytes` if the layout might not fit in memory, since running out stops your program. |
 | `bytes_in(layout)` | Says what a layout would take, without building it. |
 
-Slices, sums and combinations get a layout picked from their own entries. Values can be Int or F64, or a type of yours that `is Value`, as Visits does in tests/building.tests. Axes, layouts, entries, candidates and problems can all be interpolated in a string.
+Slices, sums, combinations and the results of using a table get a layout picked from their own entries. Values can be Int or F64, or a type of yours that `is Value`, as Visits does in tests/building.tests. Axes, layouts, entries, candidates and problems can all be interpolated in a string.
 
 ## Releasing your program
 `stet prove` and `stet release` need no extra step, whichever calls, value types and closures you use. If your program has no claims, it proves none of the package's. The package isn't proved never to panic, so code under `must not panic` can't build or read an array.

@@ -46,6 +46,10 @@ fn make_every_call<T: Value>(value: T) -> SparseArray<T> {
   for day in [2, 2, 5] { builder.add([1, day], value) }
   array = builder.build()
   dense: List<LevelType> = [:dense("day"), :dense("store")]
+  var days = Builder<Int>.new([Axis { name: "day", size: 7 }])
+  for day in 0..7 { days.add([day], 0) }
+  weeks = days.build()
+  week = Axis { name: "week", size: 1 }
   var calls = 0
   made = [
     builder.build_by((_, later) => later),
@@ -63,6 +67,17 @@ fn make_every_call<T: Value>(value: T) -> SparseArray<T> {
     array.slice("day", 1, 4),
     array.slice_at("day", 2),
     array.sum_over(["day"]),
+    array.apply(array, (ours, theirs) => ours.plus(try theirs)),
+    array.apply(weeks, (ours, _) => {
+      note_call(edit calls)
+      some(ours)
+    }),
+    array.group("day", weeks, week),
+    array.group_by("day", weeks, week, (_, later) => later),
+    array.group_by("day", weeks, week, (earlier, _) => {
+      note_call(edit calls)
+      earlier
+    }),
   ]
 
   _ = array.total()
@@ -83,13 +98,13 @@ END
 
 expect_answers() {
   for doubled in "12 at [1, 2], 6 at [1, 5]" "10 at [1, 2], 5 at [1, 5]" "20, 10" "12, 6"; do
-    echo "[2, 2, 2, 2, 2, 2, 1, 1, 1] 3 true"
+    echo "[2, 2, 2, 2, 2, 2, 1, 1, 1, 2, 2, 1, 1, 1] 6 true"
     echo "[$doubled]"
   done | diff - printed
 }
 
 # A call that's added to the package has to be added to the program too.
-for call in $(sed -nE 's/^pub fn ([A-Za-z]+\.)?([a-z_0-9]+).*/\2/p' levels.stet); do
+for call in $(sed -nE 's/^pub fn ([A-Za-z]+\.)?([a-z_0-9]+).*/\2/p' levels.stet lookups.stet); do
   program "" | grep -q "\.$call(" || { echo "the program doesn't call $call" >&2; exit 1; }
 done
 

@@ -2,16 +2,19 @@
 # Each of these programs is proved and released from a project of its own, and gives the right answer.
 . test/project.sh
 
-# Prints the README's code block in this language.
-readme_block() { sed -n "/^\`\`\`$1\$/,/^\`\`\`\$/p" "$package/README.md" | sed '1d;$d'; }
-
-# The README's example prints what the README says, and then the blank line that ends an explanation.
+# The README's first example prints what the README says, and then the blank line that ends an explanation.
 new_project readme <<END
-$(readme_block stet)
+$(readme_block stet 1)
 END
-{ printf '5\n20\n'; readme_block text; echo; } >expected
+{ printf '5\n20\n'; readme_block text 1; echo; } >expected
 release_and_run
 diff expected printed
+
+new_project readme_report <<END
+$(readme_block stet 2)
+END
+release_and_run
+readme_block text 2 | diff - printed
 
 # The demo needs only its import changed.
 new_project demo <<END

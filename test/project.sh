@@ -25,3 +25,12 @@ release_and_run() {
   stet release >released 2>&1 || { cat released >&2; exit 1; }
   out/main >printed
 }
+
+# Prints one of the README's code blocks. It takes a language, and which of those, counting from 1.
+readme_block() {
+  awk -v start="\`\`\`$1" -v wanted="$2" '
+    $0 == "```" { inside = 0 }
+    inside { print }
+    $0 == start && ++seen == wanted { inside = 1 }
+  ' "$package/README.md"
+}
