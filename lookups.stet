@@ -63,12 +63,16 @@ fn SparseArray.answers_for<T: Value, Found: Value, Out: Value, E>(
   for row, value in given.values {
     invariant answers.size == row
     invariant every done in 0..row { @can_apply_at(given.at(done), table, rule) }
+
+    // The answers so far are the rule's, each for its own entry.
     invariant every done, answer in answers {
       identical(answer, @answer_at(given.at(done), table, rule))
     }
 
+    // The call below is the very one that the claims speak of. That lets a user's program prove
+    // them for a rule that isn't known to return.
     prove identical(@value_at(given.at(row)), some(value))
-    prove identical(table.value_for(@axes, given.at(row)), found[row])
+      and identical(table.value_for(@axes, given.at(row)), found[row])
     answers.push(rule(value, found[row]))
   }
 
@@ -303,8 +307,6 @@ fn SparseArray.groups_for(
       if earlier < given.at(row) { not @is_stray(earlier, table, into) }
     }
 
-    prove found == table.value_for(@axes, given.at(row))
-    prove @is_stray(given.at(row), table, into) == not is_group(found, into)
     group = found else fail :no_group(given.coordinate(row))
     if not (0 <= group < into.size) { fail :group_out_of_range(given.coordinate(row), group) }
     groups.push(group)

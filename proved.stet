@@ -82,7 +82,6 @@ pub fn grouping_keeps_the_sum(
   prove every cell in cells {
     cell.value == levels.values_landing(listed, array.axes, name, table, cell.at).sum()
   } by {
-    prove grouped.holds(cell.at, cell.value)
     added_ints_are_exact(levels.values_landing(listed, array.axes, name, table, cell.at))
   }
 
@@ -92,7 +91,6 @@ pub fn grouping_keeps_the_sum(
     spec to = landing(entry.at, array.axes, name, table)
     spec landed = levels.values_landing(listed, array.axes, name, table, to)
     prove array.holds(entry.at, entry.value)
-    prove not array.is_stray(entry.at, table, into)
     prove table.value_for(array.axes, entry.at) is not none
     prove levels.lands_at(entry.at, array.axes, name, table, to)
     prove landed.size > 0
@@ -142,9 +140,9 @@ proof fn landed_sums_add_up(
     }
 
     sum_differs_at(cells, own, cell => share(entry, cell, axes, name, table), _ => 0)
-    sum_bounds(cells, _ => 0, 0, 0)
   }
 
+  // The same shares, added up the other way, make each cell's value.
   prove every cell in cells {
     cell.value == entries.sum(entry => share(entry, cell, axes, name, table))
   } by {

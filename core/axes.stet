@@ -182,9 +182,7 @@ pub fn find_among(table: [Axis], axes: [Axis]) -> List<Int> fails Problem {
   claim if succeeds { are_places(result, table, axes) }
 
   var numbers = List<Int>()
-  for done, axis in table {
-    invariant are_places(numbers, table[..done], axes)
-
+  for axis in table {
     number = number_of(axes, axis.name)
     if axes[number].size != axis.size { fail :different_size(axis.name) }
     numbers.push(number)

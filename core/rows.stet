@@ -107,12 +107,6 @@ pub fn Rows.with_values<T: Plain, New: Plain>(self, values: [New?]) -> Rows<New>
 
   var kept = Rows<New>.new(@columns.size)
   for row, each in values {
-    invariant kept.columns.size == @columns.size and kept.is_even()
-    invariant every at: List<Int>, value: New {
-      kept.holds(at, value)
-        == any done in 0..row { at == @at(done) and identical(values[done], some(value)) }
-    }
-
     if each is some(value) { kept.push_row(@columns, row, value) }
   }
 

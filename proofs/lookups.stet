@@ -8,7 +8,6 @@ proof fn rows_are_entries<T: Value>(array: SparseArray<T>, given: Rows<T>) {
       and axis_list.is_inside(array.axes, given.at(row))
   } by {
     prove given.holds(given.at(row), given.values[row])
-    prove array.holds(given.at(row), given.values[row])
     store.value_is_held(array.store, given.at(row))
   }
 
@@ -64,12 +63,6 @@ proof fn rows_have_landed<T: Value>(
       values_landing(entries, axes, name, table, at),
     )
   } by {
-    prove every row, entry in entries {
-      moved.is_at(row, at) == lands_at(entry.at, axes, name, table, at)
-    } by {
-      prove entry.at == before.at(row)
-    }
-
     rows_have_values_where(
       moved,
       entries,
