@@ -134,7 +134,7 @@ Slices, sums, combinations and the results of using a table get a layout picked 
 ## Releasing your program
 `stet prove` and `stet release` need no extra step, whichever calls, value types and closures you use. If your program has no claims, it proves none of the package's. The package isn't proved never to panic, so code under `must not panic` can't build or read an array.
 
-If you put a claim on a function that uses an array, Stet proves the package's claims again for your types and closures, which takes about 10 seconds for each type. Your type's `plus` and your closures may have loops, and may panic, as `a + b` may. Your claims can use `holds`, `added_at` and the other spec functions in levels.stet. If one uses `is_built_from`, make the merge function a parameter of the function that has the claim, since Stet may not see that two mentions of it are the same.
+If you put a claim on a function that uses an array, Stet proves the package's claims again for your types and closures, which takes about 10 seconds for each type. Your type's `plus` and your closures may have loops, and may panic, as `a + b` may. Your claims can use `holds`, `added_at` and the other spec functions in levels.stet and lookups.stet. If one uses `is_built_from`, make the merge function a parameter of the function that has the claim, since Stet may not see that two mentions of it are the same.
 
 ## The size model
 The root has one slot, and each level turns the slots above it into its own.
@@ -147,18 +147,21 @@ The root has one slot, and each level turns the slots above it into its own.
 
 The model leaves out the axes' names, and the lists' headers and spare capacity. With up to six axes, every order is compared. With more, three are: the declared order, and the axes sorted by how many indexes they use, both ways. The best of those can be several times the size of an order that you choose with `reorder`.
 
-No operation visits a cell that has no slot. For four axes, bench/main.stet built an array of a million entries in 0.4 s, and one of ten million in 7 s. Working memory is several times the array's size: its whole run on ten million peaked at 2.3 GB.
+No operation visits a cell that has no slot. For four axes, bench/main.stet built an array of a million entries in 0.4 s, and one of ten million in 7 s. Working memory is several times the array's size: its whole run on ten million peaked at 2.9 GB. Applying a table to a million entries, or grouping them, takes about as long as building them.
 
 ## What's proved
 The proofs are for values of Int, F64 and three small types in proved.stet, and not for a type of yours. They say what a call does if it returns or fails, and not that it never panics.
 - **Every layout gives the same value at every coordinate,** and none where there's no entry. `get` and `add` refuse just the coordinates that are outside the array, and no operation leaves an entry outside it.
 - **`convert` and `reorder` neither drop nor invent an entry,** and give the layout or order that you asked for. They and `bytes_in` are refused just when you don't name each axis once, or for `convert`, when the layout is over `max_bytes`. `entries()` lists every entry once, in order of coordinates, and no others.
 - **Duplicates are combined in input order.** A built array has an entry just where values were added, and it's those values merged from first to last. Building fails just when a merge does. For Ints, that's also proved for any merge function that has no effects and can't fail.
-- **No other level types take less space,** in the axis order of an array that you get from building, `reorder`, a slice, a sum or a combination. With up to six axes, no other order does either, unless you chose the order. That's by the size model, for the array's own entries and its own type's price.
+- **No other level types take less space,** in the axis order of an array that you get from building, `reorder`, a slice, a sum, a combination, `apply` or a grouping. With up to six axes, no other order does either, unless you chose the order. That's by the size model, for the array's own entries and its own type's price.
 - **The sizes are the model's.** That goes for `bytes()`, `bytes_in` and each of the `candidates()`, which come smallest first.
 - **A slice has just the entries in its range,** and is refused just when the axis or the range isn't in the array.
 - **`sum_over` and `total` add just the right entries, in order of their coordinates.** They're refused just when a running total doesn't fit, or an axis is unknown or named twice.
 - **When `plus` succeeds, each cell has the sum of the two arrays' values there,** or the only one, with the axes matched by name. When `combine` does, each has what `decide` answered. They're refused just when the arrays' axes or sizes differ, a sum doesn't fit, or `decide` fails. For `combine`, that's proved for Ints combined with floats into Ints, by any `decide` that has no effects and can't fail.
+- **`apply` pairs each entry with the table's value at its own indexes,** matched by name, and the cell has what your rule answered. It's refused just when the table's axes don't fit or the rule fails. That's proved for a few sample rules, and for Ints with a table of floats into floats, by any rule that has no effects and can't fail. **It never makes an entry where the array had none,** which is also proved for a rule that has effects.
+- **Grouping puts every entry in its own group and no other, or is refused.** A cell has an entry just where values landed, and it's those values added or merged in order of their old coordinates. A grouping is refused just when the axes don't fit, an entry finds no group on the new axis, or a sum or a merge fails. For `group_by`, that's proved for a few sample merges, and for Ints, any that has no effects and can't fail.
+- **`group` keeps the exact sum of an array of Ints.** If the axes fit and an entry has no group on the new axis, `group` gives the first such entry's coordinate and the right reason, and never an overflow instead.
 - **A sum is never a wrong number.** Ints add up exactly or are refused, two finite floats never give an infinity, and adding a supplied infinity or NaN is never refused.
 
 ### Checked on every call
@@ -166,10 +169,10 @@ Before rows are merged or stored, the code checks that they're sorted, that thei
 
 ### Only tested
 The tests compare each operation with a plain Map, in all 48 layouts of three axes, and test/large.stet does so for 200,000 entries. These have no proof:
-- That good input doesn't panic, and which `Problem` a refusal gives.
+- That good input doesn't panic, and which `Problem` a refusal gives, apart from `group`'s two about an entry.
 - `entry_count()`, the text of `explain()`, how ties between layouts are broken, and that the first candidate is the very layout that building gives.
 - Which three orders are compared for more than six axes.
 - That an Int or an F64 is priced at 8 bytes.
-- When `decide` is called, and that a failure in your own `decide` or merge function is passed on.
+- When `decide`, a rule or a merge function is called, and that its failure is passed on.
 - That nothing is expanded, which is tried on axes of 2^62 indexes or more.
-- That a program that imports the package can be proved and released. test/outside.sh does that for the example above, the demo and a few others, each in a fresh project with an empty cache. test/every_call.sh does it for a program that makes every call with four types of value, both with a claim of its own and without. test/with_claims.sh does it for programs that claim what their sums come to.
+- That a program that imports the package can be proved and released. test/outside.sh does that for the two examples above, the demo and a few others, each in a fresh project with an empty cache. test/every_call.sh does it for a program that makes every call with four types of value, both with a claim of its own and without. test/with_claims.sh does it for programs that claim what their sums come to, and test/table_claims.sh for one that claims what its tables give. test/revenue.sh does it for the revenue report on a million sales, and checks its figures against a plain loop.
