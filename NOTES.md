@@ -26,7 +26,6 @@ None.
 - Axis names are compared exactly, and may be any text.
 - An axis prints as `day in 0..365`, a level as `dense day`, an entry as `2.5 at [9, 1]`, and a candidate as `[dense day] in 2,968 bytes`. An entry can only be printed if its value can.
 - A table is checked against the array before my rule is called, and my rule isn't called again once it has failed.
-- If a grouping has several faults, I'm told of the first of these: an unknown axis to group, the table's axes in their declared order, a table without the grouped axis, the new axis, an entry's group, and a sum or a merge.
 - When I group with my own merge rule, it's called as each entry lands, in order of the old coordinates. It isn't called for the first value in a cell.
 
 ### Settled by the owner
@@ -36,3 +35,4 @@ None.
 - `convert` has no default limit that memory could meet. A layout that doesn't fit stops the program, out of memory, unless I set `max_bytes`.
 - A program that says `must not panic` can't use the package, which is the first exception to rule 8.
 - A claim that names its merge function in `is_built_from` may need rewording, which is the second.
+- If a grouping has several faults, I'm told of the first of these: an unknown axis to group, the table's axes in their declared order, a table without the grouped axis, the new axis, an entry's group, and a sum or a merge.
