@@ -439,6 +439,22 @@ fn SparseArray.measure(self, given: Rows<T>, order: [Int], kinds: [sizes.Kind]) 
   sizes.layout_bytes(counts, kinds, T.stored_bytes)
 }
 
+// Returns the same entries, with more indexes at the end of one axis. The levels keep their order,
+// and their types too unless others would now take less space.
+pub fn SparseArray.lengthen(self, name: Str, size: Int) -> SparseArray<T> fails Problem {
+  number = axis_list.number_of(@axes, name)
+  if size < @axes[number].size { fail :smaller_size(name) }
+  if size == @axes[number].size { return self }
+
+  axes = axis_list.replace_at(@axes, number, Axis { name, size })
+  order = @store.levels.map(level => Int(level.axis))
+  kinds = @store.levels.map(level => level.kind())
+  given = @store.unpack()
+  best = search.best_for(order, counts_in(axes, given, order), T.stored_bytes)
+  is_kept = sizes.layout_bytes(best.counts, kinds, T.stored_bytes) == best.bytes
+  pack(axes, given, order, if is_kept { kinds } else { best.kinds })
+}
+
 // Returns the part with the indexes `from..to` on one axis. They're renumbered to start at 0.
 pub fn SparseArray.slice(self, name: Str, from: Int, to: Int) -> SparseArray<T> fails Problem {
   spec found = @axes.find_where(axis => axis.name == name)

@@ -5,6 +5,7 @@ pub type Problem =
   | unknown_axis(Text)
   | missing_axis(Text)
   | different_size(Text)
+  | smaller_size(Text)
   | wrong_index_count(Int)
   | out_of_range(Text, Int)
   | bad_slice(Text, Int, Int)
@@ -21,6 +22,7 @@ pub Problem is Shown {
       :unknown_axis(axis) => "there's no axis named {axis}"
       :missing_axis(axis) => "the axis {axis} was left out"
       :different_size(axis) => "the axis {axis} has different sizes in the two arrays"
+      :smaller_size(axis) => "the axis {axis} can't be lengthened to less than its present size"
       :wrong_index_count(given) => "a coordinate needs one index for each axis, but has {given}"
       :out_of_range(axis, index) => "{index} is outside the axis {axis}"
       :bad_slice(axis, from, to) => "{from}..{to} isn't a range within the axis {axis}"

@@ -64,6 +64,7 @@ fn make_every_call<T: Value>(value: T) -> SparseArray<T> {
     }),
     array.reorder(["day", "store"]),
     array.convert(dense),
+    array.lengthen("day", 8),
     array.slice("day", 1, 4),
     array.slice_at("day", 2),
     array.sum_over(["day"]),
@@ -98,7 +99,7 @@ END
 
 expect_answers() {
   for doubled in "12 at [1, 2], 6 at [1, 5]" "10 at [1, 2], 5 at [1, 5]" "20, 10" "12, 6"; do
-    echo "[2, 2, 2, 2, 2, 2, 1, 1, 1, 2, 2, 1, 1, 1] 6 true"
+    echo "[2, 2, 2, 2, 2, 2, 2, 1, 1, 1, 2, 2, 1, 1, 1] 6 true"
     echo "[$doubled]"
   done | diff - printed
 }
