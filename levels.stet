@@ -110,7 +110,12 @@ pub fn Builder.build_by<T: Value, E>(self, merge: fn(T, T) -> T fails E) -> Spar
   arrange(@axes, @rows.merged(merge))
 }
 
-pub type SparseArray<T: Value> { pub readonly axes: List<Axis>, store: Store<T> }
+pub type SparseArray<T: Value> {
+  pub readonly axes: List<Axis>,
+  store: Store<T>,
+  // Whether the level types were set with `convert`, and not chosen by the package.
+  has_set_types: Bool = false,
+}
   claim axis_list.are_valid(@axes) and @store.levels.size == @axes.size
 
   // No operation leaves an entry outside the array.
@@ -393,7 +398,7 @@ pub fn SparseArray.convert(
   given = @store.unpack()
   bytes = @measure(given, order, kinds) else fail :too_large
   if bytes > max_bytes { fail :too_large }
-  pack(@axes, given, order, kinds)
+  SparseArray { ..pack(@axes, given, order, kinds), has_set_types: true }
 }
 
 // Returns the same entries with the levels in this order, outermost first, and of the types that
@@ -440,7 +445,8 @@ fn SparseArray.measure(self, given: Rows<T>, order: [Int], kinds: [sizes.Kind]) 
 }
 
 // Returns the same entries, with more indexes at the end of one axis. The levels keep their order,
-// and their types too unless others would now take less space.
+// and their types too unless others would now take less space. Types that were set with `convert`
+// are kept even then, as long as `convert` would allow them by default.
 pub fn SparseArray.lengthen(self, name: Str, size: Int) -> SparseArray<T> fails Problem {
   number = axis_list.number_of(@axes, name)
   if size < @axes[number].size { fail :smaller_size(name) }
@@ -451,8 +457,12 @@ pub fn SparseArray.lengthen(self, name: Str, size: Int) -> SparseArray<T> fails 
   kinds = @store.levels.map(level => level.kind())
   given = @store.unpack()
   best = search.best_for(order, counts_in(axes, given, order), T.stored_bytes)
-  is_kept = sizes.layout_bytes(best.counts, kinds, T.stored_bytes) == best.bytes
-  pack(axes, given, order, if is_kept { kinds } else { best.kinds })
+  kept_bytes = sizes.layout_bytes(best.counts, kinds, T.stored_bytes)
+  if @has_set_types and kept_bytes is some(bytes) and bytes <= largest_list {
+    return SparseArray { ..pack(axes, given, order, kinds), has_set_types: true }
+  }
+
+  pack(axes, given, order, if kept_bytes == best.bytes { kinds } else { best.kinds })
 }
 
 // Returns the part with the indexes `from..to` on one axis. They're renumbered to start at 0.
