@@ -48,6 +48,7 @@ fn main() {
 
   listed = timed("entries", () => sales.entries()).size
   by_day = timed("reorder", () => sales.reorder(["day", "customer", "store", "product"]))
+  _ = timed("lengthen", () => by_day.lengthen("day", 366))
   week = timed("slice", () => by_day.slice("day", 0, 7))
   sums = timed("sum_over", () => sales.sum_over(["customer", "product"]))
   doubled = timed("plus", () => sales.plus(by_day))

@@ -63,10 +63,13 @@ fn main() -> u8 {
   sales = builder.build_by(mix)
   other =
     sales.convert([:dense("day"), :compressed("customer"), :dense("store"), :dense("product")])
+  longer = other.lengthen("store", 6)
   checks = [
     ("build", agrees(sales, model)),
     ("convert", agrees(other, model)),
     ("size", sales.bytes() == sales.candidates()[0].bytes and sales.bytes() <= other.bytes()),
+    ("lengthen", agrees(longer, model) and longer.layout() == other.layout()),
+    ("lengthen to the limit", agrees(sales.lengthen("day", Int.max_value()), model)),
     ("slice", agrees(sales.slice("day", 7, 14), week) and agrees(other.slice("day", 7, 14), week)),
     ("sum_over", agrees(other.sum_over(["day", "product"]), sums)),
     ("plus", agrees(sales.plus(other), doubled)),
