@@ -448,6 +448,17 @@ fn SparseArray.measure(self, given: Rows<T>, order: [Int], kinds: [sizes.Kind]) 
 // and their types too unless others would now take less space. Types that were set with `convert`
 // are kept even then, as long as `convert` would allow them by default.
 pub fn SparseArray.lengthen(self, name: Str, size: Int) -> SparseArray<T> fails Problem {
+  spec found = @axes.find_where(axis => axis.name == name)
+  claim succeeds == (found is some(n) and size >= @axes[n].size)
+  claim if succeeds and found is some(n) {
+    result.axes == @axes.with_item_at(n, Axis { name: @axes[n].name, size })
+      and (size > @axes[n].size or identical(result, self))
+  }
+
+  claim if succeeds {
+    every at: List<Int>, value: T { result.holds(at, value) == @holds(at, value) }
+  }
+
   number = axis_list.number_of(@axes, name)
   if size < @axes[number].size { fail :smaller_size(name) }
   if size == @axes[number].size { return self }

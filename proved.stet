@@ -295,6 +295,7 @@ fn use_every_call<T: Value>(axes: [Axis], entry: Entry<T>, names: [Text], layout
   builder.add(entry.at, entry.value)
   array = builder.build()
   _ = array.reorder(names).entries()
+  _ = array.lengthen(names[0], entry.at[0])
   _ = array.slice(names[0], entry.at[0], entry.at[1])
   _ = array.slice_at(names[0], entry.at[0])
   _ = array.sum_over(names).total()
