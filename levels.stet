@@ -459,6 +459,23 @@ pub fn SparseArray.lengthen(self, name: Str, size: Int) -> SparseArray<T> fails 
     every at: List<Int>, value: T { result.holds(at, value) == @holds(at, value) }
   }
 
+  claim if succeeds {
+    layouts.names_of(result.layout()) == layouts.names_of(@layout())
+  }
+
+  // The layout only ever changes to a smaller one, which is then the smallest in its order.
+  claim if succeeds and result.layout() != @layout() {
+    result.measured_bytes() < result.model_bytes(@layout()) and result.has_best_types()
+  }
+
+  claim if succeeds and not @has_set_types and @has_best_types() {
+    not result.has_set_types and result.has_best_types()
+  }
+
+  claim if succeeds and @has_set_types and result.model_bytes(@layout()) <= 1 << 48 {
+    result.has_set_types and result.layout() == @layout()
+  }
+
   number = axis_list.number_of(@axes, name)
   if size < @axes[number].size { fail :smaller_size(name) }
   if size == @axes[number].size { return self }
@@ -467,13 +484,18 @@ pub fn SparseArray.lengthen(self, name: Str, size: Int) -> SparseArray<T> fails 
   order = @store.levels.map(level => Int(level.axis))
   kinds = @store.levels.map(level => level.kind())
   given = @store.unpack()
-  best = search.best_for(order, counts_in(axes, given, order), T.stored_bytes)
+  var best = search.best_for(order, counts_in(axes, given, order), T.stored_bytes)
   kept_bytes = sizes.layout_bytes(best.counts, kinds, T.stored_bytes)
+  proof layouts.counts_are_the_models(best.counts, axes, given.coordinates(), order)
+  prove layouts.is_layout(@layout(), axes, order, kinds)
   if @has_set_types and kept_bytes is some(bytes) and bytes <= largest_list {
     return SparseArray { ..pack(axes, given, order, kinds), has_set_types: true }
   }
 
-  pack(axes, given, order, if kept_bytes == best.bytes { kinds } else { best.kinds })
+  if kept_bytes == best.bytes { best.kinds = kinds }
+  array = pack(axes, given, order, best.kinds)
+  proof packed_types_are_best(array, best)
+  array
 }
 
 // Returns the part with the indexes `from..to` on one axis. They're renumbered to start at 0.

@@ -48,6 +48,17 @@ fn nothing_beats_build<T: Value>(builder: Builder<T>, rival: [LevelType]) -> Pro
   proof_only(built.axes.size > 6 or bytes <= rival_bytes)
 }
 
+// Nor does any in its own order, after an array that was built is lengthened.
+fn lengthening_stays_smallest<T: Value>(
+  builder: Builder<T>,
+  name: Str,
+  size: Int,
+) -> SparseArray<T> {
+  claim if succeeds { result.has_best_types() }
+
+  builder.build().lengthen(name, size)
+}
+
 // A total of Ints is never a wrong number: if there's one at all, it's the exact sum of the
 // entries.
 pub fn total_is_exact(array: SparseArray<Int>) -> ProofOnly<Bool> {
@@ -308,4 +319,5 @@ fn use_every_call<T: Value>(axes: [Axis], entry: Entry<T>, names: [Text], layout
   _ = layout_is_unseen(array, layout, entry.at)
   _ = nothing_beats_reorder(array, layout)
   _ = nothing_beats_build(builder, layout)
+  _ = lengthening_stays_smallest(builder, names[0], entry.at[0])
 }
