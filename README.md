@@ -108,6 +108,15 @@ Grouping never drops an entry. It's refused instead, before anything is added or
 | `:no_group(at)`, `:group_out_of_range(at, group)` | The entry at `at` finds no group, or one outside the new axis. It's the first that does either, in order of coordinates. |
 | `:overflow` | A running total in `group` doesn't fit. |
 
+## Lengthening an axis
+`lengthen(axis, size)` gives an axis more indexes, which come at the end and have no entries. No other call does that for you, so sizes still have to match. To append a day's sales, build them as `today`, on the same axes but with one more day, and write `sales.lengthen("day", days + 1).plus(today)`. Like any sum, that gets a layout of its own, so `reorder` it if you need your order.
+
+The size may be anything from the present one, which gives the same array back, to the largest Int. A smaller one is refused with `:smaller_size(name)`, and an unknown axis with `:unknown_axis(name)`.
+
+The result keeps the array's axis order. It keeps the level types too, except that a dense level grows with its axis:
+- Types that the package chose are chosen again if others in that order have become smaller.
+- Types that you set with `convert` are kept unless they'd take over 2^48 bytes. Running out of memory stops your program, so call `reorder` first if a dense level might not fit.
+
 ## Calls
 A coordinate has an index in `0..size` for each axis, in the order that you declared the axes, whatever the layout is. An array never changes, and each operation returns a new one. A refused call fails with a `Problem`, such as `:out_of_range("hour", 24)` or `:overflow`.
 
@@ -117,6 +126,7 @@ A coordinate has an index in `0..size` for each axis, in the order that you decl
 | `builder.build_by(merge)` | The same, with your own rule, such as `(_, later) => later`. |
 | `get(at)` | Returns the value, or none if there's no entry. A stored zero is an entry. |
 | `entries()`, `entry_count()`, `axes` | The entries in order of their coordinates, their number, and the axes. |
+| `lengthen(axis, size)` | [Adds empty indexes](#lengthening-an-axis) at the end of an axis. |
 | `slice(axis, from, to)` | Keeps the indexes `from..to` of an axis, renumbered from 0. |
 | `slice_at(axis, index)` | Keeps one index, and drops the axis. |
 | `sum_over(axes)`, `total()` | Sums over some axes, or everything. Values are added in order of their coordinates, so even floats come out the same in every layout. |
@@ -147,7 +157,7 @@ The root has one slot, and each level turns the slots above it into its own.
 
 The model leaves out the axes' names, and the lists' headers and spare capacity. With up to six axes, every order is compared. With more, three are: the declared order, and the axes sorted by how many indexes they use, both ways. The best of those can be several times the size of an order that you choose with `reorder`.
 
-No operation visits a cell that has no slot. For four axes, bench/main.stet built an array of a million entries in 0.4 s, and one of ten million in 7 s. Working memory is several times the array's size: its whole run on ten million peaked at 2.9 GB. Applying a table to a million entries, or grouping them, takes about as long as building them.
+No operation visits a cell that has no slot. For four axes, bench/main.stet built an array of a million entries in 0.4 s, and one of ten million in 7 s. Working memory is several times the array's size: its whole run on ten million peaked at 2.9 GB. Applying a table to a million entries, or grouping them, takes about as long as building them, and lengthening an axis about half as long.
 
 ## What's proved
 The proofs are for values of Int, F64 and three small types in proved.stet, and not for a type of yours. They say what a call does if it returns or fails, and not that it never panics.
@@ -156,6 +166,8 @@ The proofs are for values of Int, F64 and three small types in proved.stet, and 
 - **Duplicates are combined in input order.** A built array has an entry just where values were added, and it's those values merged from first to last. Building fails just when a merge does. For Ints, that's also proved for any merge function that has no effects and can't fail.
 - **No other level types take less space,** in the axis order of an array that you get from building, `reorder`, a slice, a sum, a combination, `apply` or a grouping. With up to six axes, no other order does either, unless you chose the order. That's by the size model, for the array's own entries and its own type's price.
 - **The sizes are the model's.** That goes for `bytes()`, `bytes_in` and each of the `candidates()`, which come smallest first.
+- **Lengthening never drops, moves, changes or invents an entry,** and changes no axis but for that one's size. It's refused just when the axis is unknown or the size is below the present one, and the present size gives the same array.
+- **Lengthening keeps the axis order,** and changes the level types only to smaller ones, which no others in that order beat. Lengthening an array that you built gives the smallest types for its order. Types that are marked as set by `convert` are kept, up to 2^48 bytes.
 - **A slice has just the entries in its range,** and is refused just when the axis or the range isn't in the array.
 - **`sum_over` and `total` add just the right entries, in order of their coordinates.** They're refused just when a running total doesn't fit, or an axis is unknown or named twice.
 - **When `plus` succeeds, each cell has the sum of the two arrays' values there,** or the only one, with the axes matched by name. When `combine` does, each has what `decide` answered. They're refused just when the arrays' axes or sizes differ, a sum doesn't fit, or `decide` fails. For `combine`, that's proved for Ints combined with floats into Ints, by any `decide` that has no effects and can't fail.
@@ -171,8 +183,9 @@ Before rows are merged or stored, the code checks that they're sorted, that thei
 The tests compare each operation with a plain Map, in all 48 layouts of three axes, and test/large.stet does so for 200,000 entries. These have no proof:
 - That good input doesn't panic, and which `Problem` a refusal gives, apart from `group`'s two about an entry.
 - `entry_count()`, the text of `explain()`, how ties between layouts are broken, and that the first candidate is the very layout that building gives.
+- That `convert` marks its level types as yours, and that `reorder`, a slice or a sum hands them back to the package.
 - Which three orders are compared for more than six axes.
 - That an Int or an F64 is priced at 8 bytes.
 - When `decide`, a rule or a merge function is called, and that its failure is passed on.
 - That nothing is expanded, which is tried on axes of 2^62 indexes or more.
-- That a program that imports the package can be proved and released. test/outside.sh does that for the two examples above, the demo and a few others, each in a fresh project with an empty cache. test/every_call.sh does it for a program that makes every call with four types of value, both with a claim of its own and without. test/with_claims.sh does it for programs that claim what their sums come to, and test/table_claims.sh for one that claims what its tables give. test/revenue.sh does it for the revenue report on a million sales, and checks its figures against a plain loop.
+- That a program that imports the package can be proved and released. test/outside.sh does that for the two examples above, the demo and a few others, each in a fresh project with an empty cache. test/every_call.sh does it for a program that makes every call with four types of value, both with a claim of its own and without. test/with_claims.sh does it for programs that claim what their sums come to, and test/table_claims.sh for one that claims what its tables give. test/lengthening.sh does it for one that appends a day's sales, with claims about that and without. test/revenue.sh does it for the revenue report on a million sales, and checks its figures against a plain loop.
