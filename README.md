@@ -160,30 +160,31 @@ The model leaves out the axes' names, and the lists' headers and spare capacity.
 No operation visits a cell that has no slot. For four axes, bench/main.stet built an array of a million entries in 0.4 s, and one of ten million in 7 s. Working memory is several times the array's size: its whole run on ten million peaked at 2.9 GB. Applying a table to a million entries, or grouping them, takes about as long as building them, and lengthening an axis about half as long.
 
 ## What's proved
-The proofs are for values of Int, F64 and three small types in proved.stet, and not for a type of yours. They say what a call does if it returns or fails, and not that it never panics.
+The proofs say what a call does if it returns or is refused, and not that it never panics or runs out of memory. They're for values of Int, F64 and three small types in proved.stet, and not for a type of yours.
+
+Where a call takes a function of yours, they're for a few sample functions. In three cases they also cover every function that has no effects and can't fail: merging Ints, combining Ints with floats to get Ints, and applying a table of floats to Ints to get floats.
 - **Every layout gives the same value at every coordinate,** and none where there's no entry. `get` and `add` refuse just the coordinates that are outside the array, and no operation leaves an entry outside it.
 - **`convert` and `reorder` neither drop nor invent an entry,** and give the layout or order that you asked for. They and `bytes_in` are refused just when you don't name each axis once, or for `convert`, when the layout is over `max_bytes`. `entries()` lists every entry once, in order of coordinates, and no others.
-- **Duplicates are combined in input order.** A built array has an entry just where values were added, and it's those values merged from first to last. Building fails just when a merge does. For Ints, that's also proved for any merge function that has no effects and can't fail.
-- **No other level types take less space,** in the axis order of an array that you get from building, `reorder`, a slice, a sum, a combination, `apply` or a grouping. With up to six axes, no other order does either, unless you chose the order. That's by the size model, for the array's own entries and its own type's price.
+- **Duplicates are combined in input order.** A built array has an entry just where values were added, and it's those values merged from first to last. Building fails just when a sum or a merge does.
+- **The chosen level types take the least space for their axis order,** under the size model. That goes for building, `reorder`, slices, sums, combinations, `apply` and groupings. With up to six axes, all of those but `reorder` choose the smallest order too.
 - **The sizes are the model's.** That goes for `bytes()`, `bytes_in` and each of the `candidates()`, which come smallest first.
-- **Lengthening never drops, moves, changes or invents an entry,** and changes no axis but for that one's size. It's refused just when the axis is unknown or the size is below the present one, and the present size gives the same array.
-- **Lengthening keeps the axis order,** and changes the level types only to smaller ones, which no others in that order beat. Lengthening an array that you built gives the smallest types for its order. Types that are marked as set by `convert` are kept, up to 2^48 bytes.
+- **Lengthening never drops, moves, changes or invents an entry,** and the axes stay the same apart from the new size. It's refused just when the axis is unknown or the size is below the present one, and the present size gives the same array.
+- **Lengthening keeps the axis order.** If it changes the level types, the new ones are the smallest for that order, and take less space than the old ones would at the new size. An array from `build()` still has the smallest types for its order once it's lengthened. Two things are only tested: that this also goes for types that `reorder`, a slice or a sum chose, and that types you set with `convert` are kept, up to 2^48 bytes.
 - **A slice has just the entries in its range,** and is refused just when the axis or the range isn't in the array.
 - **`sum_over` and `total` add just the right entries, in order of their coordinates.** They're refused just when a running total doesn't fit, or an axis is unknown or named twice.
-- **When `plus` succeeds, each cell has the sum of the two arrays' values there,** or the only one, with the axes matched by name. When `combine` does, each has what `decide` answered. They're refused just when the arrays' axes or sizes differ, a sum doesn't fit, or `decide` fails. For `combine`, that's proved for Ints combined with floats into Ints, by any `decide` that has no effects and can't fail.
-- **`apply` pairs each entry with the table's value at its own indexes,** matched by name, and the cell has what your rule answered. It's refused just when the table's axes don't fit or the rule fails. That's proved for a few sample rules, and for Ints with a table of floats into floats, by any rule that has no effects and can't fail. **It never makes an entry where the array had none,** which is also proved for a rule that has effects.
-- **Grouping puts every entry in its own group and no other, or is refused.** A cell has an entry just where values landed, and it's those values added or merged in order of their old coordinates. A grouping is refused just when the axes don't fit, an entry finds no group on the new axis, or a sum or a merge fails. For `group_by`, that's proved for a few sample merges, and for Ints, any that has no effects and can't fail.
+- **When `plus` succeeds, each cell has the sum of the two arrays' values there,** or the only one, with the axes matched by name. When `combine` does, each has what `decide` answered. They're refused just when the arrays' axes or sizes differ, a sum doesn't fit, or `decide` fails.
+- **`apply` pairs each entry with the table's value at its own indexes,** matched by name, and the cell has what your rule answered. It's refused just when the table's axes don't fit or the rule fails. **It never makes an entry where the array had none.**
+- **Grouping puts every entry in its own group and no other, or is refused.** A cell has an entry just where values landed, and it's those values added or merged in order of their old coordinates. A grouping is refused just when the axes don't fit, an entry finds no group on the new axis, or a sum or a merge fails.
 - **`group` keeps the exact sum of an array of Ints.** If the axes fit and an entry has no group on the new axis, `group` gives the first such entry's coordinate and the right reason, and never an overflow instead.
-- **A sum is never a wrong number.** Ints add up exactly or are refused, two finite floats never give an infinity, and adding a supplied infinity or NaN is never refused.
+- **A sum never overflows silently.** Ints add up exactly or are refused. Floats round as they do with `+`, and two finite ones are refused just when they'd give an infinity. Adding an infinity or a NaN that you supplied is never refused.
 
 ### Checked on every call
-Before rows are merged or stored, the code checks that they're sorted, that their indexes fit their levels, and that no two go in one slot. It panics if not, and the proofs rely on those checks.
+Before entries are merged or stored, the code checks that they're sorted, that their indexes fit their levels, and that no two go in one slot. It panics if not, and the proofs rely on those checks.
 
 ### Only tested
 The tests compare each operation with a plain Map, in all 48 layouts of three axes, and test/large.stet does so for 200,000 entries. These have no proof:
 - That good input doesn't panic, and which `Problem` a refusal gives, apart from `group`'s two about an entry.
-- `entry_count()`, the text of `explain()`, how ties between layouts are broken, and that the first candidate is the very layout that building gives.
-- That `convert` marks its level types as yours, and that `reorder`, a slice or a sum hands them back to the package.
+- `entry_count()`, the text of `explain()` and the sizes in it, how ties between layouts are broken, and that the first candidate is the very layout that building gives.
 - Which three orders are compared for more than six axes.
 - That an Int or an F64 is priced at 8 bytes.
 - When `decide`, a rule or a merge function is called, and that its failure is passed on.
