@@ -59,6 +59,21 @@ fn lengthening_stays_smallest<T: Value>(
   builder.build().lengthen(name, size)
 }
 
+// However often a converted array is lengthened, it's only ever over the limit that it was given if
+// no level types in its order would be smaller.
+fn lengthening_heeds_the_limit<T: Value>(
+  array: SparseArray<T>,
+  layout: [LevelType],
+  max_bytes: Int,
+  steps: [Axis],
+) -> SparseArray<T> {
+  claim if succeeds { result.measured_bytes() <= max_bytes or result.has_best_types() }
+
+  var longer = array.convert(layout, max_bytes)
+  for axis in steps { longer = longer.lengthen(axis.name, axis.size) }
+  longer
+}
+
 // A total of Ints is never a wrong number: if there's one at all, it's the exact sum of the
 // entries.
 pub fn total_is_exact(array: SparseArray<Int>) -> ProofOnly<Bool> {
@@ -320,4 +335,5 @@ fn use_every_call<T: Value>(axes: [Axis], entry: Entry<T>, names: [Text], layout
   _ = nothing_beats_reorder(array, layout)
   _ = nothing_beats_build(builder, layout)
   _ = lengthening_stays_smallest(builder, names[0], entry.at[0])
+  _ = lengthening_heeds_the_limit(array, layout, entry.at[0], axes)
 }

@@ -1,7 +1,10 @@
 // The limit that's given to `convert` decides how long lengthening keeps the level types.
 
 import ../levels { LevelType, SparseArray }
-import ./helpers { sales }
+import ./helpers {
+  Cell, LayoutNumber, array_of, cube, cube_layouts, cube_orders, expect_holds, layouts_for,
+  model_bytes, model_of, pairs_of, sales,
+}
 
 const all_dense: List<LevelType> = [:dense("product"), :dense("day")]
 const days_listed: List<LevelType> = [:dense("product"), :compressed("day")]
@@ -43,4 +46,43 @@ test "a limit over 2^48 bytes counts as 2^48" {
   array = sales().convert(all_dense, max_bytes: Int.max_value())
   expect_sales_in(array.lengthen("day", 1000), all_dense, 24_376)
   expect_sales_in(array.lengthen("day", 1 << 44), days_listed, 136)
+}
+
+type AxisNumber = Int where 0 <= it < 3
+type Extra = Int where 0 <= it <= 4
+
+// How far a limit is above the size at the time. Sizes go up in eights, so many limits are met
+// exactly.
+type SpareWords = Int where 0 <= it <= 40
+
+// A conversion, and the lengthenings that follow it.
+data Round { layout: LayoutNumber, spare: SpareWords?, steps: Steps }
+type Steps = List<(AxisNumber, Extra)> where it.size <= 6
+type Rounds = List<Round> where it.size <= 3
+
+test "set types last just while they fit the latest limit, and then are the package's for good" (
+  cells: List<Cell>,
+  rounds: Rounds,
+) {
+  model = model_of(pairs_of(cells))
+  coordinates = model.keys()
+  var array = array_of(cube, pairs_of(cells)), axes = copy cube
+  for round in rounds {
+    var layout = copy cube_layouts[round.layout], is_mine = true
+    order = cube_orders.first_where(it => layouts_for(it).has(layout)) else panic("it has one")
+    limit = round.spare.map(words => model_bytes(axes, coordinates, layout, 8) + 8 * words)
+    array = if limit is some(bytes) { array.convert(layout, bytes) } else { array.convert(layout) }
+    for (number, extra) in round.steps {
+      axes[number].size += extra
+      array = array.lengthen(axes[number].name, axes[number].size)
+      kept_bytes = model_bytes(axes, coordinates, layout, 8)
+      least = layouts_for(order).map(it => model_bytes(axes, coordinates, it, 8)).min()
+      if kept_bytes > (limit else (1 << 48)) { is_mine = false }
+      if not is_mine and kept_bytes != least { layout = array.reorder(order).layout() }
+      expect array.axes == axes and array.layout() == layout
+      expect array.bytes() == if is_mine { some(kept_bytes) } else { least }
+    }
+  }
+
+  expect_holds(array, model)
 }
