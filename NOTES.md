@@ -1,8 +1,7 @@
 # Notes
 
 ## Open questions about the spec
-1. **Should a lengthened array keep level types that are no longer the smallest?** The ticket says that it keeps its layout, but rule 4 says that the chosen types take the least space, and a longer axis makes a dense level larger. Sales with 1,000 days would take 24,376 bytes as dense product, dense day, and takes 136 as dense product, compressed day. With 2^62 days it couldn't be dense at all. Today rule 4 wins: the axis order is always kept, and chosen types change just when others have become smaller.
-2. **Should types that I set with `convert` give way sooner?** Rule 4 isn't about those, so today they're kept up to `convert`'s default `max_bytes`, which is 2^48. As with `convert`, a layout that's under that and doesn't fit in memory stops the program.
+None.
 
 ## Rules that must always hold
 1. Every layout gives the same value at every coordinate.
@@ -18,6 +17,7 @@
 9. Grouping puts every entry in exactly one group, its own, or is refused. None is lost or counted twice.
 10. Applying a table pairs each entry with the table's value at its own indexes, and never makes an entry where the array had none.
 11. Lengthening an axis never drops, moves, changes or invents an entry.
+12. Lengthening keeps the level types that I set just while they fit the limit that I gave.
 
 ## Other rules
 - If layouts that were compared tie, the axis order that comes first wins, counting from the declared one as a dictionary would. Within an order, the outermost level that could be either type is dense.
@@ -30,7 +30,7 @@
 - A table is checked against the array before my rule is called, and my rule isn't called again once it has failed.
 - When I group with my own merge rule, it's called as each entry lands, in order of the old coordinates. It isn't called for the first value in a cell.
 - Lengthening keeps the axis order. It keeps level types that the package chose unless others in that order would be smaller, so a tie changes nothing. If they change, it's to those that `reorder` would choose.
-- Level types that I set with `convert` stay mine through any number of lengthenings, even if they were also the smallest. Once they'd take over 2^48 bytes, the package chooses them again, so no size is refused as too large.
+- Level types that I set with `convert` stay mine through any number of lengthenings, even if they were also the smallest. Once they'd be over my limit, they count as the package's, even if it then keeps them. `reorder`, a slice, a sum and every other call that picks a layout drop the limit too.
 - A size below the present one is refused as `:smaller_size`, even if it's negative.
 - `explain()` says that an array "was converted" whenever its layout isn't the pick, even if that's because it was lengthened.
 
@@ -39,6 +39,8 @@
 - The size model is the one that README.md states.
 - The axis order needn't be the best one. Every order is compared for up to six axes, and just three orders for more, though `reorder` may then find one that's several times smaller.
 - `convert` has no default limit that memory could meet. A layout that doesn't fit stops the program, out of memory, unless I set `max_bytes`.
+- When an axis is lengthened, the least space wins over keeping the level types that the package chose.
+- A sum gets a layout of its own, whatever order its arrays had.
 - A program that says `must not panic` can't use the package, which is the first exception to rule 8.
 - A claim that names its merge function in `is_built_from` may need rewording, which is the second.
 - If a grouping has several faults, I'm told of the first of these: an unknown axis to group, the table's axes in their declared order, a table without the grouped axis, the new axis, an entry's group, and a sum or a merge.

@@ -115,7 +115,8 @@ The size may be anything from the present one, which gives the same array back, 
 
 The result keeps the array's axis order. It keeps the level types too, except that a dense level grows with its axis:
 - Types that the package chose are chosen again if others in that order have become smaller.
-- Types that you set with `convert` are kept unless they'd take over 2^48 bytes. Running out of memory stops your program, so call `reorder` first if a dense level might not fit.
+- Types that you set with `convert` are kept just while they take no more than the `max_bytes` that you gave it, through any number of lengthenings. Past that, the package chooses the types in the same order, and they stay its own. That's never refused, even if its choice is over your limit too.
+- Converting again replaces the limit. With none, or one over 2^48 bytes, it's 2^48. Running out of memory stops your program, so set `max_bytes` if a dense level might outgrow it.
 
 ## Calls
 A coordinate has an index in `0..size` for each axis, in the order that you declared the axes, whatever the layout is. An array never changes, and each operation returns a new one. A refused call fails with a `Problem`, such as `:out_of_range("hour", 24)` or `:overflow`.
@@ -136,7 +137,7 @@ A coordinate has an index in `0..size` for each axis, in the order that you decl
 | `layout()`, `bytes()` | The levels, outermost first, and their size. |
 | `candidates()`, `explain()` | The layouts that were compared, smallest first, as data or as text. |
 | `reorder(axes)` | Stores the array in your axis order, with the best level types for it. |
-| `convert(layout, max_bytes)` | Stores it just as you say, as in `[:dense("hour"), :compressed("sensor")]`. Set the optional `max_bytes` if the layout might not fit in memory, since running out stops your program. |
+| `convert(layout, max_bytes)` | Stores it just as you say, as in `[:dense("hour"), :compressed("sensor")]`. Set the optional `max_bytes` if the layout might not fit in memory, since running out stops your program. `lengthen` goes by that limit too. |
 | `bytes_in(layout)` | Says what a layout would take, without building it. |
 
 Slices, sums, combinations and the results of using a table get a layout picked from their own entries. Values can be Int or F64, or a type of yours that `is Value`, as Visits does in tests/building.tests. Axes, layouts, entries, candidates and problems can all be interpolated in a string.
@@ -169,7 +170,8 @@ Where a call takes a function of yours, they're for a few sample functions. In t
 - **The chosen level types take the least space for their axis order,** under the size model. That goes for building, `reorder`, slices, sums, combinations, `apply` and groupings. With up to six axes, all of those but `reorder` choose the smallest order too.
 - **The sizes are the model's.** That goes for `bytes()`, `bytes_in` and each of the `candidates()`, which come smallest first.
 - **Lengthening never drops, moves, changes or invents an entry,** and the axes stay the same apart from the new size. It's refused just when the axis is unknown or the size is below the present one, and the present size gives the same array.
-- **Lengthening keeps the axis order.** If it changes the level types, the new ones are the smallest for that order, and take less space than the old ones would at the new size. An array from `build()` still has the smallest types for its order once it's lengthened. Two things are only tested: that this also goes for types that `reorder`, a slice or a sum chose, and that types you set with `convert` are kept, up to 2^48 bytes.
+- **Lengthening keeps the axis order.** If it changes the level types, the new ones are the smallest for that order, and take less space than the old ones would at the new size. An array from `build()` still has the smallest types for its order once it's lengthened. That this also goes for types that `reorder`, a slice or a sum chose is only tested.
+- **Lengthening keeps the types that you set just while they fit your limit,** or 2^48 bytes if that's less. Past it, the types are the smallest for their order, then and after each later lengthening. So a converted array is only ever over your limit when nothing in its order is smaller.
 - **A slice has just the entries in its range,** and is refused just when the axis or the range isn't in the array.
 - **`sum_over` and `total` add just the right entries, in order of their coordinates.** They're refused just when a running total doesn't fit, or an axis is unknown or named twice.
 - **When `plus` succeeds, each cell has the sum of the two arrays' values there,** or the only one, with the axes matched by name. When `combine` does, each has what `decide` answered. They're refused just when the arrays' axes or sizes differ, a sum doesn't fit, or `decide` fails.

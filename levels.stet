@@ -113,8 +113,8 @@ pub fn Builder.build_by<T: Value, E>(self, merge: fn(T, T) -> T fails E) -> Spar
 pub type SparseArray<T: Value> {
   pub readonly axes: List<Axis>,
   store: Store<T>,
-  // Whether the level types were set with `convert`, and not chosen by the package.
-  has_set_types: Bool = false,
+  // The `max_bytes` that `convert` set the level types with, or none if the package chose them.
+  internal readonly limit: Int? = none,
 }
   claim axis_list.are_valid(@axes) and @store.levels.size == @axes.size
 
@@ -123,6 +123,7 @@ pub type SparseArray<T: Value> {
     if @store.holds(at, value) { axis_list.is_inside(@axes, at) }
   }
   claim store.fit(@store.levels, @axes.map(axis => axis.size))
+  claim if @limit is some(most) { @store.measured_bytes(T.stored_bytes) <= most }
 
 // For claims: whether there's an entry with this coordinate and value.
 pub spec fn SparseArray.holds(self, at: [Int], value: T) -> Bool { @store.holds(at, value) }
@@ -382,7 +383,7 @@ pub fn SparseArray.explain(self) -> Text {
 }
 
 // Returns the same entries in exactly this layout. Dense levels can make a small array enormous, so
-// the size is checked before any of them is built.
+// the size is checked before any of them is built. `lengthen` keeps to the same limit.
 pub fn SparseArray.convert(
   self,
   layout: [LevelType],
@@ -390,6 +391,7 @@ pub fn SparseArray.convert(
 ) -> SparseArray<T> fails Problem {
   claim succeeds == (layouts.is_complete(@axes, layout) and @model_bytes(layout) <= max_bytes)
   claim if succeeds { result.has_same_entries(self) and result.layout() == layout }
+  claim if succeeds { result.limit == max_bytes }
   claim if fails :too_large { @model_bytes(layout) > max_bytes }
 
   order = layouts.order_of(@axes, layout)
@@ -398,7 +400,10 @@ pub fn SparseArray.convert(
   given = @store.unpack()
   bytes = @measure(given, order, kinds) else fail :too_large
   if bytes > max_bytes { fail :too_large }
-  SparseArray { ..pack(@axes, given, order, kinds), has_set_types: true }
+  array = pack(@axes, given, order, kinds)
+  proof size_is_the_models(array, layout)
+  prove array.measured_bytes() == bytes
+  SparseArray { ..array, limit: max_bytes }
 }
 
 // Returns the same entries with the levels in this order, outermost first, and of the types that
@@ -436,8 +441,11 @@ fn SparseArray.measure(self, given: Rows<T>, order: [Int], kinds: [sizes.Kind]) 
       result,
       sizes.model_bytes(layouts.model_counts(@axes, coordinates, order), kinds, T.stored_bytes),
     )
+  claim layouts.model_counts(@axes, given.coordinates(), order)
+    == layouts.model_counts(@axes, coordinates, order)
 
   counts = counts_in(@axes, given, order)
+  proof layouts.counts_are_the_models(counts, @axes, given.coordinates(), order)
   proof rows.same_entries_same_coordinates(given, @store.source)
   proof prefixes.same_coordinates_same_prefixes(given.coordinates(), coordinates, order)
   proof layouts.counts_are_the_models(counts, @axes, coordinates, order)
@@ -446,7 +454,7 @@ fn SparseArray.measure(self, given: Rows<T>, order: [Int], kinds: [sizes.Kind]) 
 
 // Returns the same entries, with more indexes at the end of one axis. The levels keep their order,
 // and their types too unless others would now take less space. Types that were set with `convert`
-// are kept even then, as long as `convert` would allow them by default.
+// are kept even then, as long as they fit its `max_bytes`, which counts for at most 2^48.
 pub fn SparseArray.lengthen(self, name: Str, size: Int) -> SparseArray<T> fails Problem {
   spec found = @axes.find_where(axis => axis.name == name)
   claim succeeds == (found is some(n) and size >= @axes[n].size)
@@ -468,12 +476,16 @@ pub fn SparseArray.lengthen(self, name: Str, size: Int) -> SparseArray<T> fails 
     result.measured_bytes() < result.model_bytes(@layout()) and result.has_best_types()
   }
 
-  claim if succeeds and not @has_set_types and @has_best_types() {
-    not result.has_set_types and result.has_best_types()
+  claim if succeeds and @limit is none and @has_best_types() {
+    result.limit is none and result.has_best_types()
   }
 
-  claim if succeeds and @has_set_types and result.model_bytes(@layout()) <= 1 << 48 {
-    result.has_set_types and result.layout() == @layout()
+  claim if succeeds and @limit is some(most) {
+    if result.model_bytes(@layout()) <= min(most, 1 << 48) {
+      result.limit == most and result.layout() == @layout()
+    } else {
+      identical(result, self) or (result.limit is none and result.has_best_types())
+    }
   }
 
   number = axis_list.number_of(@axes, name)
@@ -488,8 +500,11 @@ pub fn SparseArray.lengthen(self, name: Str, size: Int) -> SparseArray<T> fails 
   kept_bytes = sizes.layout_bytes(best.counts, kinds, T.stored_bytes)
   proof layouts.counts_are_the_models(best.counts, axes, given.coordinates(), order)
   prove layouts.is_layout(@layout(), axes, order, kinds)
-  if @has_set_types and kept_bytes is some(bytes) and bytes <= largest_list {
-    return SparseArray { ..pack(axes, given, order, kinds), has_set_types: true }
+  if @limit is some(most) and kept_bytes is some(bytes) and bytes <= min(most, largest_list) {
+    kept = pack(axes, given, order, kinds)
+    proof size_is_the_models(kept, @layout())
+    prove kept.measured_bytes() == bytes
+    return SparseArray { ..kept, limit: most }
   }
 
   if kept_bytes == best.bytes { best.kinds = kinds }

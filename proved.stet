@@ -67,10 +67,17 @@ fn lengthening_heeds_the_limit<T: Value>(
   max_bytes: Int,
   steps: [Axis],
 ) -> SparseArray<T> {
-  claim if succeeds { result.measured_bytes() <= max_bytes or result.has_best_types() }
+  claim if succeeds {
+    result.measured_bytes() <= max_bytes or result.has_best_types()
+  }
 
   var longer = array.convert(layout, max_bytes)
-  for axis in steps { longer = longer.lengthen(axis.name, axis.size) }
+  for axis in steps {
+    invariant longer.limit == max_bytes or (longer.limit is none and longer.has_best_types())
+
+    longer = longer.lengthen(axis.name, axis.size)
+  }
+
   longer
 }
 

@@ -9,6 +9,20 @@ proof fn folds_are_sums<T: Value, E>(builder: Builder<T>, merge: fn(T, T) -> T f
   }
 }
 
+proof fn size_is_the_models<T: Value>(array: SparseArray<T>, layout: [LevelType]) {
+  require layouts.is_layout(
+    layout,
+    array.axes,
+    store.order_of(array.store.levels),
+    store.kinds_of(array.store.levels),
+  )
+  claim array.measured_bytes() == array.model_bytes(layout)
+
+  spec order = store.order_of(array.store.levels)
+  spec counts = layouts.model_counts(array.axes, array.store.source.coordinates(), order)
+  store.size_matches_model(array.store, array.axes.map(axis => axis.size), counts, T.stored_bytes)
+}
+
 proof fn packed_types_are_best<T: Value>(array: SparseArray<T>, best: search.Candidate) {
   require best.is_best_for(
     array.store.source.coordinates(),

@@ -158,7 +158,7 @@ test "other calls hand the choice of types back to the package" {
   }
 }
 
-test "types that were set give way only if they can't be built at all" {
+test "types that were set with no limit give way only if they can't be built at all" {
   size = each(1 << 48, 1 << 62, Int.max_value())
   for array in in_every_layout(sales()) {
     longer = array.lengthen("day", size)
