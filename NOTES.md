@@ -18,6 +18,7 @@ None.
 10. Applying a table pairs each entry with the table's value at its own indexes, and never makes an entry where the array had none.
 11. Lengthening an axis never drops, moves, changes or invents an entry.
 12. Lengthening keeps the level types that I set just while they fit the limit that I gave.
+13. The time for a slice of the outermost level doesn't grow with the unused indexes outside it.
 
 ## Other rules
 - If layouts that were compared tie, the axis order that comes first wins, counting from the declared one as a dictionary would. Within an order, the outermost level that could be either type is dense.

@@ -118,6 +118,9 @@ The result keeps the array's axis order. It keeps the level types too, except th
 - Types that you set with `convert` are kept just while they take no more than the `max_bytes` that you gave it, through any number of lengthenings. Past that, the package chooses the types in the same order, and they stay its own. That's never refused, even if its choice is over your limit too.
 - Converting again replaces the limit. With none, or one over 2^48 bytes, it's 2^48. Running out of memory stops your program, so set `max_bytes` if a dense level might outgrow it.
 
+## How long a slice takes
+A slice of the outermost level takes time for what it covers, however many unused indexes lie before or after it. Slices of inner levels take longer, since they look under every slot of the level above. On a million entries, that can be milliseconds against microseconds. So the axis that you slice most belongs outermost. The package picks its order for size alone, so use `reorder` to put it there.
+
 ## Calls
 A coordinate has an index in `0..size` for each axis, in the order that you declared the axes, whatever the layout is. An array never changes, and each operation returns a new one. A refused call fails with a `Problem`, such as `:out_of_range("hour", 24)` or `:overflow`.
 
@@ -190,5 +193,6 @@ The tests compare each operation with a plain Map, in all 48 layouts of three ax
 - Which three orders are compared for more than six axes.
 - That an Int or an F64 is priced at 8 bytes.
 - When `decide`, a rule or a merge function is called, and that its failure is passed on.
+- That a slice of the outermost level isn't slowed by the unused indexes outside it. test/slice_work.sh counts the work for each choice of level types, and test/slice_time.stet times a million slices.
 - That nothing is expanded, which is tried on axes of 2^62 indexes or more.
 - That a program that imports the package can be proved and released. test/outside.sh does that for the two examples above, the demo and a few others, each in a fresh project with an empty cache. test/every_call.sh does it for a program that makes every call with four types of value, and test/every_call_claimed.sh for the same with a claim of its own. test/with_claims.sh does it for programs that claim what their sums come to, and test/table_claims.sh for one that claims what its tables give. test/lengthening.sh does it for one that appends a day's sales, with claims about that and without. test/revenue.sh does it for the revenue report on a million sales, and checks its figures against a plain loop.

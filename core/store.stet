@@ -323,7 +323,7 @@ fn leaves_between(levels: [Level], filled: BitSet, axis: Int, from: Int, to: Int
     ancestor_has_index(levels, depth, leaf)
   }
 
-  var leaves = List<Int>(), gap = Span { start: 0, end: 0 }
+  var leaves = List<Int>()
   for parent in 0..sliced.parent_count {
     invariant if has_range(levels, axis, from, to) {
       every leaf: Int {
@@ -336,7 +336,7 @@ fn leaves_between(levels: [Level], filled: BitSet, axis: Int, from: Int, to: Int
     }
 
     span = leaves_under(levels, depth, sliced.children_between(parent, from, to))
-    add_filled(edit leaves, filled, span, edit gap)
+    add_filled(edit leaves, filled, span)
   }
 
   leaves
@@ -367,11 +367,8 @@ fn leaves_under(levels: [Level], depth: Size, top: Span) -> Span {
   span
 }
 
-// Adds the filled slots of a span to a list. A search may run far past the span, so `gap` keeps
-// what it found for the next call, and no empty stretch is searched twice.
-fn add_filled(edit leaves: List<Int>, filled: BitSet, span: Span, edit gap: Span) {
-  proved require is_gap(filled, gap)
-  claim is_gap(filled, gap)
+// Adds the filled slots of a span to a list.
+fn add_filled(edit leaves: List<Int>, filled: BitSet, span: Span) {
   claim every leaf: Int {
     leaves.has(leaf) == ((old leaves).has(leaf) or (span.has(leaf) and filled.has(leaf)))
   }
@@ -379,7 +376,7 @@ fn add_filled(edit leaves: List<Int>, filled: BitSet, span: Span, edit gap: Span
   var slot = span.start
   while slot < span.end {
     decreases span.end - slot
-    invariant span.start <= slot and is_gap(filled, gap)
+    invariant span.start <= slot
     invariant every leaf: Int {
       leaves.has(leaf)
         == ((old leaves).has(leaf) or (span.has(leaf) and leaf < slot and filled.has(leaf)))
@@ -389,17 +386,27 @@ fn add_filled(edit leaves: List<Int>, filled: BitSet, span: Span, edit gap: Span
       leaves.push(slot)
       slot += 1
     } else {
-      if not (gap.start <= slot < gap.end) {
-        gap = Span { start: slot, end: filled.first_from(slot) else Int.max_value() }
-      }
-
-      slot = gap.end
+      slot = skip_empty(filled, slot, span.end)
     }
   }
 }
 
-spec fn is_gap(filled: BitSet, gap: Span) -> Bool {
-  every slot in gap.start..gap.end { not filled.has(slot) }
+// Skips from an empty slot to the next filled one, or to `end` or beyond if there's none before it.
+// It reads the bits itself because `first_from` can't be told where to stop.
+fn skip_empty(filled: BitSet, slot: Size, end: Int) -> Int {
+  proved require slot < end and not filled.has(slot)
+  claim result > slot and every skipped in slot..result { not filled.has(skipped) }
+
+  words = filled.key()
+  rest = (words.get(slot / 64) else return end) >> (slot % 64)
+  if rest != 0 { return slot + rest.trailing_zeros() }
+  for at in slot / 64 + 1..min((end - 1) / 64 + 1, words.size) {
+    invariant every skipped in slot..at * 64 { not filled.has(skipped) }
+
+    if words[at] != 0 { return at * 64 + words[at].trailing_zeros() }
+  }
+
+  end
 }
 
 // Returns the entries in these slots of the last level, by climbing from them to the root.
