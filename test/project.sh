@@ -7,15 +7,32 @@ scratch=$(mktemp -d)
 trap 'rm -rf "$scratch"' EXIT
 
 # Moves to a fresh project of this name, with an empty cache, that has added the package as
-# acme/levels. Its program is read from standard input.
-new_project() {
+# acme/levels. The other arguments are for `stet new`.
+start_project() {
   echo "$1" >&2
   mkdir "$scratch/$1"
   cd "$scratch/$1"
   export STET_CACHE="$scratch/$1.cache"
-  stet new . tool empty </dev/null >/dev/null 2>&1
+  shift
+  stet new . "$@" </dev/null >/dev/null 2>&1
   stet add "$package" acme/levels </dev/null >/dev/null 2>&1
+}
+
+# Starts a project of this name, whose program is read from standard input.
+new_project() {
+  start_project "$1" tool empty
   cat >src/main.stet
+}
+
+# Starts a project of this name, whose library totals.stet is read from standard input.
+new_library() {
+  start_project "$1" package empty --name totals
+  cat >totals.stet
+}
+
+# Releases the library for a language, into dist/ under that language's name.
+release_for() {
+  stet release totals.stet --lib "$1" -o "dist/$1" >released 2>&1 || { cat released >&2; exit 1; }
 }
 
 # Proves and releases the project, and runs the release. It leaves what the prover said in `proved`,
