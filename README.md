@@ -150,6 +150,25 @@ Slices, sums, combinations and the results of using a table get a layout picked 
 
 If you put a claim on a function that uses an array, Stet proves the package's claims again for your types and closures, which takes about 10 seconds for each type. Your type's `plus` and your closures may have loops, and may panic, as `a + b` may. Your claims can use `holds`, `added_at` and the other spec functions in levels.stet and lookups.stet. If one uses `is_built_from`, make the merge function a parameter of the function that has the claim, since Stet may not see that two mentions of it are the same.
 
+## Releasing a library for another language
+A library that imports the package is released by `stet release --lib` for Python, Go, Rust, C or JavaScript, with no extra step. Its exports can fail with a `Problem`, and can take and return one, an `Axis`, a `LevelType`, a `Candidate` or an `Entry`.
+
+No language can take or be given a `SparseArray` or a `Builder` itself, since Stet doesn't export another package's type that has private fields. Keep it in a private field of a type of your own, which callers get as a handle:
+
+```stet
+import acme/levels { Axis, Builder, Entry, Problem, SparseArray }
+
+pub type Sales { counts: SparseArray<Int> }
+
+export fn Sales.new(axes: [Axis], entries: [Entry<Int>]) -> Sales fails Problem {
+  var builder = Builder<Int>.new(axes)
+  for entry in entries { builder.add(entry.at, entry.value) }
+  Sales { counts: builder.build() }
+}
+
+export fn Sales.total(self) -> Int fails Problem { @counts.total() }
+```
+
 ## The size model
 The root has one slot, and each level turns the slots above it into its own.
 
