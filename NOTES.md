@@ -11,9 +11,10 @@ None.
 5. The sizes in an explanation are those of the layouts that it names, and the pick is the smallest of them.
 6. Slicing, combining, summing, applying a table and grouping give what they would on the full table, without ever building it.
 7. A coordinate that's outside the array, or a sum that doesn't fit, is refused and never gives me a wrong number.
-8. A correct program that imports the package can be proved and released with no extra step, whichever calls and value types it uses. There are two exceptions:
+8. A correct program or library that imports the package can be proved and released with no extra step, whichever calls and value types it uses. There are three exceptions:
    - A program that says `must not panic` can't be released, since the package keeps run-time checks. `must only panic explicitly` works.
    - A claim that names its merge function in `is_built_from` may need that function to be a parameter. README.md gives the wording.
+   - A library for another language has to keep a `SparseArray` or a `Builder` inside a type of its own. README.md shows how.
 9. Grouping puts every entry in exactly one group, its own, or is refused. None is lost or counted twice.
 10. Applying a table pairs each entry with the table's value at its own indexes, and never makes an entry where the array had none.
 11. Lengthening an axis never drops, moves, changes or invents an entry.

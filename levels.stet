@@ -19,16 +19,23 @@ import ./core/axes as axis_list
 import ./core/explanation
 import ./core/layout as layouts
 import ./core/prefixes { Counter }
-import ./core/problem
 import ./core/rows { Rows }
 import ./core/search
 import ./core/sizes
 import ./core/store { Store }
 import ./core/value as values
+import ./types/axes as axis_type
+import ./types/layout as layout_type
+import ./types/problem
 
-pub type Axis = axis_list.Axis
-pub type LevelType = layouts.LevelType
+// An alias is enough for Stet, but Python, Go and Rust need a type's own module to be `pub`. So
+// these are declared in types/, which users still can't import. If a library has a type of the same
+// name, its callers tell ours apart by the file's name, so renaming a file there would break them.
+
+pub type Axis = axis_type.Axis
+pub type LevelType = layout_type.LevelType
 pub type Problem = problem.Problem
+
 pub trait Value = values.Value
 
 // No list can have more items than this, so it's the default for `max_bytes`.

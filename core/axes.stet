@@ -1,14 +1,8 @@
-// An array's axes, and the checks on the names and indexes that callers give.
+// The checks on an array's axes, and on the names and indexes that callers give.
 
-import ./problem { Problem }
+import ../types/axes { Axis }
+import ../types/problem { Problem }
 import ./rows { Rows }
-
-// The indexes on an axis are `0..size`.
-pub data Axis { name: Text, size: Int }
-
-Axis is Shown {
-  fn text(self) -> Text { "{@name} in 0..{@size}" }
-}
 
 pub spec fn are_valid(axes: [Axis]) -> Bool {
   axes.all_distinct(axis => axis.name) and every axis in axes { axis.size >= 0 }
@@ -64,10 +58,6 @@ pub fn check_coordinate(axes: [Axis], at: [Int]) fails Problem {
 
   if at.size != axes.size { fail :wrong_index_count(at.size) }
   for number, axis in axes { axis.check_index(at[number]) }
-}
-
-pub fn Axis.check_index(self, index: Int) fails Problem {
-  if not (0 <= index < @size) { fail :out_of_range(@name, index) }
 }
 
 pub fn sizes_of(axes: [Axis]) -> List<Int> { axes.map(axis => axis.size) }

@@ -1,7 +1,7 @@
 // Puts the choice of a layout into words.
 
 import unicode
-import ./axes { Axis }
+import ../types/axes { Axis }
 import ./layout
 import ./search { Candidate }
 import ./sizes { Kind, ValueBytes }

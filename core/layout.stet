@@ -1,28 +1,12 @@
 // Layouts as callers write them, with the axes named.
 
-import ./axes as axis_list { Axis, are_valid }
+import ../types/axes { Axis }
+import ../types/layout { LevelType }
+import ../types/problem { Problem }
+import ./axes as axis_list { are_valid }
 import ./prefixes { are_counts, prefixes_in_use }
-import ./problem { Problem }
 import ./search { Candidate }
 import ./sizes { Counts, Kind }
-
-// How one axis, which is named here, is stored. A layout is a list of these, outermost first.
-pub type LevelType = dense(Text) | compressed(Text)
-
-LevelType is Shown {
-  fn text(self) -> Text {
-    match self {
-      :dense(name) => "dense {name}"
-      :compressed(name) => "compressed {name}"
-    }
-  }
-}
-
-pub spec fn LevelType.axis_name(self) -> Text {
-  match self {
-    :dense(name) | :compressed(name) => name
-  }
-}
 
 // A layout's size under the size model, for entries at these coordinates.
 pub spec fn model_bytes(

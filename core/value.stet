@@ -1,6 +1,6 @@
 part proofs/value
 
-import ./problem { Problem }
+import ../types/problem { Problem }
 import ./rows
 import ./sizes { ValueBytes }
 

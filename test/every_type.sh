@@ -28,3 +28,17 @@ for type in $(cat "$package"/levels.stet "$package"/lookups.stet |
 done
 
 for language in python go rust c js; do release_for $language; done
+
+# If a library's own types have the same names, its callers depend on what ours are called then.
+new_library same_names <<'END'
+import acme/levels
+
+pub data Axis { label: Text }
+pub type LevelType = top | bottom
+pub type Problem = closed | full
+
+export fn theirs(_axis: Axis, _level: LevelType, _problem: Problem) {}
+export fn ours(_axis: levels.Axis, _level: levels.LevelType, _problem: levels.Problem) {}
+END
+release_for js
+grep "function ours" dist/js/index.d.ts | grep -q "axes_Axis.*layout_LevelType.*problem_Problem"

@@ -1,3 +1,5 @@
+pub module
+
 // Why a call was refused. Each Text is the name of an axis, and each List is an entry's coordinate.
 pub type Problem =
   | negative_size(Text)
