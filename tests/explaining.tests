@@ -1,5 +1,7 @@
 import ../levels { SparseArray }
-import ./helpers { Cell, LayoutNumber, array_of, axis, cube, cube_in, pairs_of }
+import ./helpers {
+  Cell, LayoutNumber, array_of, axis, cube, cube_in, every_coordinate, pairs_of, sales,
+}
 
 test "each candidate has its layout's size, and the first is the smallest and the pick" (
   cells: List<Cell>,
@@ -41,6 +43,17 @@ test "an explanation says when the array isn't in the picked layout" {
   expect readings().reorder(["hour", "sensor"]).explain()
     == "This array was converted to dense hour, compressed sensor, and takes 1,368 bytes.\n"
       + readings().explain()
+}
+
+fn first_line(array: SparseArray<Int>) -> Text { array.explain().lines()[0] }
+
+test "an explanation says how an array is stored, and not how it came to be" {
+  full = array_of(sales().axes, every_coordinate(sales().axes).map(at => (at, 1)))
+  expect first_line(full.lengthen("day", 30))
+    == "This array is stored as dense product, compressed day, and takes 232 bytes."
+  expect first_line(sales().reorder(["day", "product"]))
+    == "This array is stored as dense day, dense product, and takes 104 bytes."
+  expect first_line(sales()).starts_with("The pick takes 104 bytes.")
 }
 
 test "a long list of candidates is cut to the best five and the worst" {
