@@ -1,6 +1,7 @@
 import ../levels { SparseArray }
 import ./helpers {
-  Cell, LayoutNumber, array_of, axis, cube, cube_in, every_coordinate, pairs_of, sales,
+  Cell, LayoutNumber, array_of, axis, cube, cube_in, cube_layouts, cube_orders, every_coordinate,
+  pairs_of, sales,
 }
 
 test "each candidate has its layout's size, and the first is the smallest and the pick" (
@@ -54,6 +55,35 @@ test "an explanation says how an array is stored, and not how it came to be" {
   expect first_line(sales().reorder(["day", "product"]))
     == "This array is stored as dense day, dense product, and takes 104 bytes."
   expect first_line(sales()).starts_with("The pick takes 104 bytes.")
+}
+
+type OrderNumber = Int where 0 <= it < 6
+type AxisNumber = Int where 0 <= it < 3
+type Extra = Int where 0 <= it <= 30
+
+// These are the calls that can leave an array in a layout other than the pick.
+type Step = convert(LayoutNumber) | reorder(OrderNumber) | lengthen(AxisNumber, Extra)
+type Steps = List<Step> where it.size <= 4
+
+test "whatever made an array, it's explained as if just built, after a line for any other layout" (
+  cells: List<Cell>,
+  steps: Steps,
+) {
+  var array = array_of(cube, pairs_of(cells))
+  for step in steps {
+    array = match step {
+      :convert(layout) => array.convert(cube_layouts[layout])
+      :reorder(order) => array.reorder(cube_orders[order])
+      :lengthen(number, extra) => array.lengthen(cube[number].name, array.axes[number].size + extra)
+    }
+
+    built = array_of(array.axes, pairs_of(cells))
+    levels = array.layout().map(level => "{level}").join(", ")
+    line = "This array is stored as {levels}, and takes {array.bytes().with_commas()} bytes.\n"
+    expect built.explain().starts_with("The pick takes {built.bytes().with_commas()} bytes.")
+    expect array.explain()
+      == if array.layout() == built.layout() { built.explain() } else { line + built.explain() }
+  }
 }
 
 test "a long list of candidates is cut to the best five and the worst" {
