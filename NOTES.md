@@ -34,7 +34,7 @@ None.
 - Lengthening keeps the axis order. It keeps level types that the package chose unless others in that order would be smaller, so a tie changes nothing. If they change, it's to those that `reorder` would choose.
 - Level types that I set with `convert` stay mine through any number of lengthenings, even if they were also the smallest. Once they'd be over my limit, they count as the package's, even if it then keeps them. `reorder`, a slice, a sum and every other call that picks a layout drop the limit too.
 - A size below the present one is refused as `:smaller_size`, even if it's negative.
-- `explain()` says that an array "was converted" whenever its layout isn't the pick, even if that's because it was lengthened.
+- If an array's layout isn't the pick, however that came about, `explain()` begins with a line such as "This array is stored as dense day, dense product, and takes 104 bytes."
 
 ### Settled by the owner
 - A stored zero is an entry like any other, even if duplicates or a sum cancel out. An empty slot of a dense level isn't one.

@@ -385,7 +385,7 @@ pub fn SparseArray.explain(self) -> Text {
   found = candidates_for(@axes, @store.unpack())
   text = explanation.explain(@axes, found, T.stored_bytes)
   if @layout() == layouts.layout_of(@axes, found[0].order, found[0].kinds) { return text }
-  "This array was converted to {layouts.text_of(@layout())}, and takes {@bytes().with_commas()} bytes.\n"
+  "This array is stored as {layouts.text_of(@layout())}, and takes {@bytes().with_commas()} bytes.\n"
     + text
 }
 

@@ -42,7 +42,7 @@ test "an explanation gives the size of each alternative" {
 
 test "an explanation says when the array isn't in the picked layout" {
   expect readings().reorder(["hour", "sensor"]).explain()
-    == "This array was converted to dense hour, compressed sensor, and takes 1,368 bytes.\n"
+    == "This array is stored as dense hour, compressed sensor, and takes 1,368 bytes.\n"
       + readings().explain()
 }
 
