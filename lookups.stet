@@ -62,6 +62,8 @@ fn SparseArray.answers_for<T: Value, Found: Value, Out: Value, E>(
   var answers = List<Out?>()
   for row, value in given.values {
     invariant answers.size == row
+
+    // The rule has succeeded for each entry so far.
     invariant every done in 0..row { @can_apply_at(given.at(done), table, rule) }
 
     // The answers so far are the rule's, each for its own entry.

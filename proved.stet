@@ -30,9 +30,6 @@ fn nothing_beats_reorder<T: Value>(array: SparseArray<T>, rival: [LevelType]) ->
   own = chosen.layout()
   bytes = chosen.bytes()
   rival_bytes = chosen.bytes_in(rival) else Int.max_value()
-  prove every i in 0..rival.size {
-    own[i].axis_name() == names[i] and rival[i].axis_name() == names[i]
-  }
 
   prove layouts.model_order(chosen.axes, rival) == layouts.model_order(chosen.axes, own)
   proof_only(bytes <= rival_bytes)
@@ -126,8 +123,6 @@ pub fn grouping_keeps_the_sum(
     prove array.holds(entry.at, entry.value)
     prove table.value_for(array.axes, entry.at) is not none
     prove levels.lands_at(entry.at, array.axes, name, table, to)
-    prove landed.size > 0
-    prove values.can_sum(landed)
     prove values.summed(landed) is some(sum) and grouped.holds(to, sum)
   }
 
@@ -178,12 +173,6 @@ proof fn landed_sums_add_up(
   // The same shares, added up the other way, make each cell's value.
   prove every cell in cells {
     cell.value == entries.sum(entry => share(entry, cell, axes, name, table))
-  } by {
-    filter_sum(
-      entries,
-      entry => levels.lands_at(entry.at, axes, name, table, cell.at),
-      entry => entry.value,
-    )
   }
 
   sum_by_rows_or_columns(

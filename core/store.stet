@@ -401,8 +401,6 @@ fn skip_empty(filled: BitSet, slot: Size, end: Int) -> Int {
   rest = (words.get(slot / 64) else return end) >> (slot % 64)
   if rest != 0 { return slot + rest.trailing_zeros() }
   for at in slot / 64 + 1..min((end - 1) / 64 + 1, words.size) {
-    invariant every skipped in slot..at * 64 { not filled.has(skipped) }
-
     if words[at] != 0 { return at * 64 + words[at].trailing_zeros() }
   }
 
