@@ -130,7 +130,6 @@ pub type SparseArray<T: Value> {
     if @store.holds(at, value) { axis_list.is_inside(@axes, at) }
   }
   claim store.fit(@store.levels, @axes.map(axis => axis.size))
-  claim if @limit is some(most) { @store.measured_bytes(T.stored_bytes) <= most }
 
 // For claims: whether there's an entry with this coordinate and value.
 pub spec fn SparseArray.holds(self, at: [Int], value: T) -> Bool { @store.holds(at, value) }
@@ -398,7 +397,10 @@ pub fn SparseArray.convert(
 ) -> SparseArray<T> fails Problem {
   claim succeeds == (layouts.is_complete(@axes, layout) and @model_bytes(layout) <= max_bytes)
   claim if succeeds { result.has_same_entries(self) and result.layout() == layout }
-  claim if succeeds { result.limit == max_bytes }
+  claim if succeeds {
+    result.limit == max_bytes and result.measured_bytes() <= max_bytes
+  }
+
   claim if fails :too_large { @model_bytes(layout) > max_bytes }
 
   order = layouts.order_of(@axes, layout)
@@ -493,6 +495,12 @@ pub fn SparseArray.lengthen(self, name: Str, size: Int) -> SparseArray<T> fails 
     } else {
       identical(result, self) or (result.limit is none and result.has_best_types())
     }
+  }
+
+  // This isn't a claim on the type, where it would slow every proof that a user makes about an
+  // array.
+  claim if succeeds and result.limit is some(most) {
+    identical(result, self) or result.measured_bytes() <= most
   }
 
   number = axis_list.number_of(@axes, name)

@@ -70,7 +70,11 @@ fn lengthening_heeds_the_limit<T: Value>(
 
   var longer = array.convert(layout, max_bytes)
   for axis in steps {
-    invariant longer.limit == max_bytes or (longer.limit is none and longer.has_best_types())
+    invariant if longer.limit is none {
+      longer.has_best_types()
+    } else {
+      longer.limit == max_bytes and longer.measured_bytes() <= max_bytes
+    }
 
     longer = longer.lengthen(axis.name, axis.size)
   }
