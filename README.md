@@ -111,12 +111,12 @@ Grouping never drops an entry. It's refused instead, before anything is added or
 ## Lengthening an axis
 `lengthen(axis, size)` gives an axis more indexes, which come at the end and have no entries. No other call does that for you, so sizes still have to match. To append a day's sales, build them as `today`, on the same axes but with one more day, and write `sales.lengthen("day", days + 1).plus(today)`. Like any sum, that gets a layout of its own, so `reorder` it if you need your order.
 
-The size may be anything from the present one, which gives the same array back, to the largest Int. A smaller one is refused with `:smaller_size(name)`, and an unknown axis with `:unknown_axis(name)`.
+The size may be anything from the present one, which gives the same array back, to the largest Int. A smaller one, even if it's negative, is refused with `:smaller_size(name)`, and an unknown axis with `:unknown_axis(name)`.
 
 The result keeps the array's axis order. It keeps the level types too, except that a dense level grows with its axis:
-- Types that the package chose are chosen again if others in that order have become smaller.
-- Types that you set with `convert` are kept just while they take no more than the `max_bytes` that you gave it, through any number of lengthenings. Past that, the package chooses the types in the same order, and they stay its own. That's never refused, even if its choice is over your limit too.
-- Converting again replaces the limit. With none, or one over 2^48 bytes, it's 2^48. Running out of memory stops your program, so set `max_bytes` if a dense level might outgrow it.
+- Types that the package chose are kept unless others in that order have become smaller, so a tie changes nothing. If they change, it's to those that `reorder` would choose.
+- Types that you set with `convert` are kept just while they take no more than the `max_bytes` that you gave it, through any number of lengthenings, even if they were once the smallest too. Past that, they count as the package's from then on, even if it keeps them. That's never refused, even if its choice is over your limit too.
+- Converting again replaces the limit. With none, or one over 2^48 bytes, it's 2^48. `reorder`, a slice, a sum and every other call that picks a layout drop the limit. Running out of memory stops your program, so set `max_bytes` if a dense level might outgrow it.
 
 ## How long a slice takes
 A slice of the outermost level takes time for what it covers, however many unused indexes lie before or after it. Slices of inner levels take longer, since they look under every slot of the level above. On a million entries, that can be milliseconds against microseconds. So the axis that you slice most belongs outermost. The package picks its order for size alone, so use `reorder` to put it there.
