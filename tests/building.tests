@@ -1,5 +1,7 @@
 import ../levels { Builder, Entry, Value }
-import ./helpers { Cell, Model, array_of, axis, builder_of, cube, expect_holds, model_of, pairs_of }
+import ./helpers {
+  Cell, Model, array_of, axis, builder_of, cube, expect_holds, model_of, pairs_of, sales_builder,
+}
 
 test "an array holds the sum of what was added at each coordinate" (cells: List<Cell>) {
   expect_holds(array_of(cube, pairs_of(cells)), model_of(pairs_of(cells)))
@@ -16,6 +18,16 @@ test "floats are added in input order too" {
   line = [axis("i", 1)]
   expect array_of(line, [([0], 1e16), ([0], 1.0), ([0], -1e16)]).get([0]) == 0.0
   expect array_of(line, [([0], 1e16), ([0], -1e16), ([0], 1.0)]).get([0]) == 1.0
+}
+
+test "a builder can be added to and built again, and the first array doesn't change" {
+  var builder = sales_builder()
+  first = builder.build()
+  builder.add([1, 1], 7)
+  builder.add([2, 0], 1)
+  second = builder.build()
+  expect second.entry_count() == 7 and second.get([1, 1]) == 12 and second.total() == 23
+  expect first.entry_count() == 6 and first.get([1, 1]) == 5 and first.total() == 15
 }
 
 data Duplicate {}

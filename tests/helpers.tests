@@ -128,12 +128,14 @@ pub fn table_in(layout: LayoutNumber, shape: [Int], model: Model) -> SparseArray
 }
 
 // Counts by product and day.
-pub fn sales() -> SparseArray<Int> {
-  array_of(
+pub fn sales_builder() -> Builder<Int> {
+  builder_of(
     [axis("product", 3), axis("day", 4)],
     [([0, 0], 2), ([0, 1], 1), ([0, 3], 4), ([1, 1], 5), ([2, 2], 3), ([2, 3], 0)],
   )
 }
+
+pub fn sales() -> SparseArray<Int> { sales_builder().build() }
 
 // Returns an array with one axis, which holds these values from index 0 on.
 pub fn line_of<T: Value>(along: Axis, values: [T]) -> SparseArray<T> {

@@ -134,6 +134,16 @@ test "an axis with no indexes can be lengthened" {
   expect longer.axes == [axis("a", size), axis("b", 2)] and longer.entries() == []
 }
 
+test "an empty slice can be lengthened, and added to" {
+  empty = sales().slice("day", 2, 2)
+  expect empty.axes == [axis("product", 3), axis("day", 0)]
+  expect empty.entries() == [] and empty.total() == 0
+
+  sum = empty.lengthen("day", 4).plus(sales())
+  expect sum.entries() == sales().entries()
+  expect sum.layout() == [:dense("product"), :dense("day")] and sum.bytes() == 104
+}
+
 test "level types are kept in a tie, even if building would choose the others" {
   array = array_of([axis("a", 2), axis("b", 5)], [([0, 0], 1), ([0, 1], 1), ([0, 2], 1)])
   longer = array.lengthen("b", 6)

@@ -2,8 +2,8 @@
 
 import ../levels { LevelType, SparseArray }
 import ./helpers {
-  Cell, LayoutNumber, array_of, cube, cube_layouts, cube_orders, expect_holds, layouts_for,
-  model_bytes, model_of, pairs_of, sales,
+  Cell, LayoutNumber, array_of, axis, cube, cube_layouts, cube_orders, expect_holds, layouts_for,
+  line_of, model_bytes, model_of, pairs_of, sales,
 }
 
 const all_dense: List<LevelType> = [:dense("product"), :dense("day")]
@@ -39,6 +39,18 @@ test "lengthening isn't refused if even the smallest types are over the limit" {
 test "converting again replaces the limit" {
   for array in [limited().convert(all_dense, max_bytes: 1_000_000), limited().convert(all_dense)] {
     expect_sales_in(array.lengthen("day", 1000), all_dense, 24_376)
+  }
+}
+
+test "using a table or summing drops the limit, even if no entry changes" {
+  set = sales().convert(all_dense, max_bytes: 1_000_000)
+  day = axis("day", 4)
+  for array in [
+    set.apply(set, (value, _) => some(value)),
+    set.group("day", line_of(day, [0, 1, 2, 3]), day),
+    set.sum_over([]),
+  ] {
+    expect_sales_in(array.lengthen("day", 1000), days_listed, 136)
   }
 }
 

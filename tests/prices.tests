@@ -78,6 +78,18 @@ test "slices and combinations are laid out at the price of their own values" {
   expect cheap.layout() == [:dense("i")] and cheap.bytes() == 20 + 8
 }
 
+test "lengthening uses the price to choose level types, and to measure them against a limit" {
+  chosen = one_of(4, Cheap {})
+  set = chosen.convert([:dense("i")], max_bytes: 48)
+  stored = [
+    chosen.lengthen("i", 25),
+    chosen.lengthen("i", 26),
+    set.lengthen("i", 40),
+    set.lengthen("i", 41),
+  ].map(array => "{array.layout()} {array.bytes()}")
+  expect stored == ["[dense i] 33", "[compressed i] 33", "[dense i] 48", "[compressed i] 33"]
+}
+
 test "an explanation uses the price too" {
   expect one_of(2, Costly {}).explain() == """
     The pick takes 132 bytes. No other level types are smaller in its order:

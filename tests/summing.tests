@@ -1,6 +1,7 @@
 import ../levels { Value }
 import ./helpers {
-  Cell, LayoutNumber, array_of, axis, cube, cube_in, cube_layouts, expect_holds, model_of, pairs_of,
+  Cell, LayoutNumber, array_of, axis, cube, cube_in, cube_layouts, entries_of, expect_holds,
+  model_of, pairs_of,
 }
 
 test "summing any layout over any axes gives the model's sums" (
@@ -49,6 +50,13 @@ test "the axes to sum over have to exist, and be different" {
   array = array_of(cube, [([0, 0, 0], 1)])
   expect array.sum_over(["w"]) fails :unknown_axis("w")
   expect array.sum_over(["x", "x"]) fails :repeated_axis("x")
+}
+
+test "names that differ only in case are different axes" {
+  array = array_of([axis("day", 2), axis("Day", 3)], [([0, 2], 1), ([1, 2], 5)])
+  expect entries_of(array.sum_over(["day"])) == [([2], 6)]
+  expect entries_of(array.sum_over(["Day"])) == [([0], 1), ([1], 5)]
+  expect array.sum_over(["DAY"]) fails problem and "{problem}" == "there's no axis named DAY"
 }
 
 data Warmest { degrees: Int }
