@@ -148,7 +148,7 @@ Slices, sums, combinations and the results of using a table get a layout picked 
 ## Releasing your program
 `stet prove` and `stet release` need no extra step, whichever calls, value types and closures you use. If your program has no claims, it proves none of the package's. The package isn't proved never to panic, so code under `must not panic` can't build or read an array.
 
-If you put a claim on a function that uses an array, Stet proves the package's claims again for your types and closures, which takes about 10 seconds for each type. Your type's `plus` and your closures may have loops, and may panic, as `a + b` may. Your claims can use `holds`, `added_at` and the other spec functions in levels.stet and lookups.stet. If one uses `is_built_from`, make the merge function a parameter of the function that has the claim, since Stet may not see that two mentions of it are the same.
+If you put a claim on a function that uses an array, Stet proves the package's claims again for your types and closures, which takes about 10 seconds for each type. Your type's `plus` and your closures may have loops, and may panic, as `a + b` may. Your claims can use `holds`, `added_at` and the other spec functions in specs/. If one uses `is_built_from`, make the merge function a parameter of the function that has the claim, since Stet may not see that two mentions of it are the same.
 
 ## Releasing a library for another language
 A library that imports the package is released by `stet release --lib` for Python, Go, Rust, C or JavaScript, with no extra step. Its exports can fail with a `Problem`, and can take and return one, an `Axis`, a `LevelType`, a `Candidate` or an `Entry`.

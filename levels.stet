@@ -13,7 +13,7 @@
 
 pub module
 
-part lookups, proofs/levels, proofs/lookups
+part lookups, specs/arrays, specs/lookups, proofs/levels, proofs/lookups
 
 import ./core/axes as axis_list
 import ./core/explanation
@@ -62,9 +62,6 @@ pub type Builder<T: Value> { axes: List<Axis>, rows: Rows<T> }
   claim every at: List<Int> {
     @rows.values_at(at, @rows.values.size).size == 0 or axis_list.is_inside(@axes, at)
   }
-
-// For claims: the values that were added at a coordinate, in the order that they came.
-pub spec fn Builder.added_at(self, at: [Int]) -> [T] { @rows.values_at(at, @rows.values.size) }
 
 pub fn Builder.new(take axes: List<Axis>) -> Builder<T> fails Problem {
   claim succeeds == axis_list.are_valid(axes)
@@ -130,61 +127,6 @@ pub type SparseArray<T: Value> {
     if @store.holds(at, value) { axis_list.is_inside(@axes, at) }
   }
   claim store.fit(@store.levels, @axes.map(axis => axis.size))
-
-// For claims: whether there's an entry with this coordinate and value.
-pub spec fn SparseArray.holds(self, at: [Int], value: T) -> Bool { @store.holds(at, value) }
-
-// For claims: the value of the entry with this coordinate, if there is one.
-pub spec fn SparseArray.value_at(self, at: [Int]) -> T? { @store.value_at(at) }
-
-// For claims: what the entries would take in a layout, under the size model in README.md.
-pub spec fn SparseArray.model_bytes(self, layout: [LevelType]) -> Int {
-  layouts.model_bytes(@axes, @store.source.coordinates(), layout, T.stored_bytes)
-}
-
-// For claims: what `bytes` returns.
-pub spec fn SparseArray.measured_bytes(self) -> Int { @store.measured_bytes(T.stored_bytes) }
-
-// No other level types would take less space, in the axis order that the array has.
-pub spec fn SparseArray.has_best_types(self) -> Bool {
-  every other: List<LevelType> {
-    if layouts.model_order(@axes, other) == store.order_of(@store.levels) {
-      @measured_bytes() <= @model_bytes(other)
-    }
-  }
-}
-
-// The same, and with up to six axes, no layout in any other order would either.
-pub spec fn SparseArray.has_best_layout(self) -> Bool {
-  @has_best_types() and every other: List<LevelType> {
-    if @axes.size <= 6 and layouts.is_complete(@axes, other) {
-      @measured_bytes() <= @model_bytes(other)
-    }
-  }
-}
-
-// There's an entry just where values were added, and it's those values merged in order.
-pub spec fn SparseArray.is_built_from<T: Value, E>(
-  self,
-  builder: Builder<T>,
-  merge: fn(T, T) -> T fails E,
-) -> Bool {
-  @axes == builder.axes and every at: List<Int>, value: T {
-    @holds(at, value) == identical(rows.folded(builder.added_at(at), merge), some(value))
-  }
-}
-
-// The same, where it's those values added up in order.
-pub spec fn SparseArray.is_summed_from(self, builder: Builder<T>) -> Bool {
-  @axes == builder.axes and every at: List<Int>, value: T {
-    @holds(at, value) == identical(values.summed(builder.added_at(at)), some(value))
-  }
-}
-
-pub spec fn SparseArray.has_same_entries(self, other: SparseArray<T>) -> Bool {
-  @axes == other.axes
-    and every at: List<Int>, value: T { @holds(at, value) == other.holds(at, value) }
-}
 
 // Stores rows that all have different coordinates, in the smallest of the candidate layouts.
 fn arrange<T: Value>(axes: [Axis], given: Rows<T>) -> SparseArray<T> {
@@ -290,12 +232,6 @@ fn list_of<T: Value>(given: Rows<T>) -> List<Entry<T>> {
   List.filled_by(given.values.size, row => {
     Entry { at: given.coordinate(row), value: given.values[row] }
   })
-}
-
-spec fn is_list_of<T: Value>(entries: [Entry<T>], given: Rows<T>) -> Bool {
-  entries.size == given.values.size and every row, entry in entries {
-    given.is_at(row, entry.at) and identical(entry.value, given.values[row])
-  }
 }
 
 fn SparseArray.sorted_rows(self) -> Rows<T> {
@@ -627,15 +563,6 @@ fn SparseArray.rows_on(self, kept: [Int]) -> Rows<T> {
   projected
 }
 
-// For claims: the values, in order, of the entries that have the indexes `at` on these axes.
-pub spec fn values_under<T: Value>(entries: [Entry<T>], axes: [Int], at: [Int]) -> [T] {
-  entries.filter(entry => entry.is_under(axes, at)).map(entry => entry.value)
-}
-
-pub spec fn Entry.is_under(self, axes: [Int], at: [Int]) -> Bool {
-  at.size == axes.size and every i, axis in axes { @at.get(axis) == at[i] }
-}
-
 // Adds up all the values, in order of their coordinates.
 pub fn SparseArray.total(self) -> T fails Problem {
   claim if @entries() returns listed {
@@ -703,35 +630,6 @@ pub fn SparseArray.combine<T: Value, Other: Value, Out: Value, E>(
   }
 
   arrange(@axes, rows.combine(ours, theirs, decide))
-}
-
-// For claims: the two arrays have the same axes, and `decide` doesn't fail in any cell.
-pub spec fn SparseArray.can_combine<T: Value, Other: Value, Out: Value, E>(
-  self,
-  other: SparseArray<Other>,
-  decide: fn(T?, Other?) -> Out? fails E,
-) -> Bool {
-  axis_list.are_same(@axes, other.axes) and every at: List<Int>, there: List<Int> {
-    if axis_list.is_same_cell(@axes, at, other.axes, there) {
-      rows.can_decide(@value_at(at), other.value_at(there), decide)
-    }
-  }
-}
-
-// For claims: each cell has what `decide` makes of the two arrays' values in that cell.
-pub spec fn SparseArray.is_combined_from<T: Value, A: Value, B: Value, E>(
-  self,
-  ours: SparseArray<A>,
-  theirs: SparseArray<B>,
-  decide: fn(A?, B?) -> T? fails E,
-) -> Bool {
-  @axes == ours.axes and every at: List<Int>, there: List<Int>, value: T {
-    if axis_list.is_same_cell(ours.axes, at, theirs.axes, there) {
-      rows.can_decide(ours.value_at(at), theirs.value_at(there), decide)
-        and @holds(at, value)
-          == identical(rows.decided(ours.value_at(at), theirs.value_at(there), decide), some(value))
-    }
-  }
 }
 
 // Returns the entries as they'd be if the axes had been declared in this order, sorted.

@@ -96,3 +96,9 @@ proof fn same_value<T: Value>(given: Rows<T>, at: [Int], array: SparseArray<T>, 
     given.holds(at, value) and array.holds(there, value)
   }
 }
+
+spec fn is_list_of<T: Value>(entries: [Entry<T>], given: Rows<T>) -> Bool {
+  entries.size == given.values.size and every row, entry in entries {
+    given.is_at(row, entry.at) and identical(entry.value, given.values[row])
+  }
+}
