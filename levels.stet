@@ -13,7 +13,8 @@
 
 pub module
 
-part lookups, packing, specs/arrays, specs/lookups, proofs/levels, proofs/lookups
+part calls/layouts, calls/lengthening, calls/lookups
+part packing, specs/arrays, specs/lookups, proofs/levels, proofs/lookups
 
 import ./core/axes as axis_list
 import ./core/explanation
@@ -176,199 +177,6 @@ fn list_of<T: Value>(given: Rows<T>) -> List<Entry<T>> {
   List.filled_by(given.values.size, row => {
     Entry { at: given.coordinate(row), value: given.values[row] }
   })
-}
-
-// Returns the levels, outermost first.
-pub fn SparseArray.layout(self) -> List<LevelType> {
-  claim layouts.is_layout(
-    result,
-    @axes,
-    store.order_of(@store.levels),
-    store.kinds_of(@store.levels),
-  )
-
-  @store.levels.map(level => layouts.level_type(@axes[level.axis], level.kind()))
-}
-
-// Returns the array's size under the size model, which README.md states.
-pub fn SparseArray.bytes(self) -> Int {
-  claim result == @measured_bytes() and result == @model_bytes(@layout())
-
-  spec counts =
-    layouts.model_counts(@axes, @store.source.coordinates(), store.order_of(@store.levels))
-  proof store.size_matches_model(@store, @axes.map(axis => axis.size), counts, T.stored_bytes)
-  @store.bytes(T.stored_bytes)
-}
-
-// Returns what the array's size would be in another layout, or none if that doesn't fit in an Int.
-pub fn SparseArray.bytes_in(self, layout: [LevelType]) -> Int? fails Problem {
-  claim succeeds == layouts.is_complete(@axes, layout)
-  claim if succeeds { sizes.reports(result, @model_bytes(layout)) }
-
-  order = layouts.order_of(@axes, layout)
-  prove layouts.kinds_of(layout) == layouts.model_kinds(layout)
-  @measure(@store.unpack(), order, layouts.kinds_of(layout))
-}
-
-// Measures the layouts that are considered for these entries, and returns them smallest first. The
-// first is the one that an array gets when it's built.
-pub fn SparseArray.candidates(self) -> List<Candidate> {
-  claim result.size > 0 and every each in result { each.bytes == @model_bytes(each.layout) }
-  claim every other: List<LevelType> {
-    if @axes.size <= 6 and layouts.is_complete(@axes, other) {
-      result[0].bytes <= @model_bytes(other)
-    }
-  }
-
-  claim every j in 0..result.size {
-    every i in 0..j { result[i].bytes <= result[j].bytes }
-  }
-
-  given = @store.unpack()
-  found = candidates_for(@axes, given)
-  spec coordinates = @store.source.coordinates()
-  proof rows.same_entries_same_coordinates(given, @store.source)
-  prove every each in found {
-    each.is_best_for(coordinates, @axes.map(axis => axis.size), T.stored_bytes)
-  } by {
-    prefixes.same_coordinates_same_prefixes(given.coordinates(), coordinates, each.order)
-  }
-
-  proof if @axes.size <= 6 { first_is_least(found, @axes, coordinates, T.stored_bytes) }
-  prove every each in found {
-    every layout: List<LevelType> {
-      if layouts.is_layout(layout, @axes, each.order, each.kinds) {
-        each.bytes == @model_bytes(layout)
-      }
-    }
-  } by {
-    layouts.candidate_is_least(each, @axes, coordinates, T.stored_bytes)
-  }
-
-  found.map(each => {
-    Candidate { layout: layouts.layout_of(@axes, each.order, each.kinds), bytes: each.bytes }
-  })
-}
-
-// Says which of the candidates is the pick, and why, in lines for a person to read.
-pub fn SparseArray.explain(self) -> Text {
-  found = candidates_for(@axes, @store.unpack())
-  text = explanation.explain(@axes, found, T.stored_bytes)
-  if @layout() == layouts.layout_of(@axes, found[0].order, found[0].kinds) { return text }
-  "This array is stored as {layouts.text_of(@layout())}, and takes {@bytes().with_commas()} bytes.\n"
-    + text
-}
-
-// Returns the same entries in exactly this layout. Dense levels can make a small array enormous, so
-// the size is checked before any of them is built. `lengthen` keeps to the same limit.
-pub fn SparseArray.convert(
-  self,
-  layout: [LevelType],
-  max_bytes: Int = largest_list,
-) -> SparseArray<T> fails Problem {
-  claim succeeds == (layouts.is_complete(@axes, layout) and @model_bytes(layout) <= max_bytes)
-  claim if succeeds { result.has_same_entries(self) and result.layout() == layout }
-  claim if succeeds {
-    result.limit == max_bytes and result.measured_bytes() <= max_bytes
-  }
-
-  claim if fails :too_large { @model_bytes(layout) > max_bytes }
-
-  order = layouts.order_of(@axes, layout)
-  kinds = layouts.kinds_of(layout)
-  prove kinds == layouts.model_kinds(layout)
-  given = @store.unpack()
-  bytes = @measure(given, order, kinds) else fail :too_large
-  if bytes > max_bytes { fail :too_large }
-  array = pack(@axes, given, order, kinds)
-  proof size_is_the_models(array, layout)
-  prove array.measured_bytes() == bytes
-  SparseArray { ..array, limit: max_bytes }
-}
-
-// Returns the same entries with the levels in this order, outermost first, and of the types that
-// take the least space. Coordinates are still written in the order that the axes were declared.
-pub fn SparseArray.reorder(self, names: [Text]) -> SparseArray<T> fails Problem {
-  claim succeeds == axis_list.has_each_name_once(@axes, names)
-  claim if succeeds {
-    result.has_same_entries(self) and layouts.names_of(result.layout()) == names
-  }
-
-  claim if succeeds { result.has_best_types() }
-
-  order = axis_list.order_of(@axes, names)
-  given = @store.unpack()
-  best = search.best_for(order, counts_in(@axes, given, order), T.stored_bytes)
-  array = pack(@axes, given, order, best.kinds)
-  proof packed_types_are_best(array, best)
-  array
-}
-
-// Returns the same entries, with more indexes at the end of one axis. The levels keep their order,
-// and their types too unless others would now take less space. Types that were set with `convert`
-// are kept even then, as long as they fit its `max_bytes`, which counts for at most 2^48.
-pub fn SparseArray.lengthen(self, name: Str, size: Int) -> SparseArray<T> fails Problem {
-  spec found = @axes.find_where(axis => axis.name == name)
-  claim succeeds == (found is some(n) and size >= @axes[n].size)
-  claim if succeeds and found is some(n) {
-    result.axes == @axes.with_item_at(n, Axis { name: @axes[n].name, size })
-      and (size > @axes[n].size or identical(result, self))
-  }
-
-  claim if succeeds {
-    every at: List<Int>, value: T { result.holds(at, value) == @holds(at, value) }
-  }
-
-  claim if succeeds {
-    layouts.names_of(result.layout()) == layouts.names_of(@layout())
-  }
-
-  // The layout only ever changes to a smaller one, which is then the smallest in its order.
-  claim if succeeds and result.layout() != @layout() {
-    result.measured_bytes() < result.model_bytes(@layout()) and result.has_best_types()
-  }
-
-  claim if succeeds and @limit is none and @has_best_types() {
-    result.limit is none and result.has_best_types()
-  }
-
-  claim if succeeds and @limit is some(most) {
-    if result.model_bytes(@layout()) <= min(most, 1 << 48) {
-      result.limit == most and result.layout() == @layout()
-    } else {
-      identical(result, self) or (result.limit is none and result.has_best_types())
-    }
-  }
-
-  // This isn't a claim on the type, where it would slow every proof that a user makes about an
-  // array.
-  claim if succeeds and result.limit is some(most) {
-    identical(result, self) or result.measured_bytes() <= most
-  }
-
-  number = axis_list.number_of(@axes, name)
-  if size < @axes[number].size { fail :smaller_size(name) }
-  if size == @axes[number].size { return self }
-
-  axes = axis_list.replace_at(@axes, number, Axis { name, size })
-  order = @store.levels.map(level => Int(level.axis))
-  kinds = @store.levels.map(level => level.kind())
-  given = @store.unpack()
-  var best = search.best_for(order, counts_in(axes, given, order), T.stored_bytes)
-  kept_bytes = sizes.layout_bytes(best.counts, kinds, T.stored_bytes)
-  proof layouts.counts_are_the_models(best.counts, axes, given.coordinates(), order)
-  prove layouts.is_layout(@layout(), axes, order, kinds)
-  if @limit is some(most) and kept_bytes is some(bytes) and bytes <= min(most, largest_list) {
-    kept = pack(axes, given, order, kinds)
-    proof size_is_the_models(kept, @layout())
-    prove kept.measured_bytes() == bytes
-    return SparseArray { ..kept, limit: most }
-  }
-
-  if kept_bytes == best.bytes { best.kinds = kinds }
-  array = pack(axes, given, order, best.kinds)
-  proof packed_types_are_best(array, best)
-  array
 }
 
 // Returns the part with the indexes `from..to` on one axis. They're renumbered to start at 0.

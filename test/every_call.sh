@@ -4,7 +4,7 @@
 . test/every_call_program.sh
 
 # A call that's added to the package has to be added to the program too.
-for call in $(sed -nE 's/^pub fn ([A-Za-z]+\.)?([a-z_0-9]+).*/\2/p' levels.stet lookups.stet); do
+for call in $(sed -nE 's/^pub fn ([A-Za-z]+\.)?([a-z_0-9]+).*/\2/p' levels.stet calls/*.stet); do
   program "" | grep -q "\.$call(" || { echo "the program doesn't call $call" >&2; exit 1; }
 done
 

@@ -22,7 +22,7 @@ export fn Draft.new(axes: [levels.Axis]) -> Draft fails levels.Problem {
 END
 
 # A type that's added to the package has to be added to the library too.
-for type in $(cat "$package"/levels.stet "$package"/lookups.stet |
+for type in $(cat "$package"/levels.stet "$package"/calls/*.stet |
   sed -nE 's/^pub (type|data) ([A-Za-z0-9]+).*/\2/p'); do
   grep -qE ": (levels\.)?$type\b" totals.stet || { echo "the library has no $type" >&2; exit 1; }
 done
