@@ -22,34 +22,34 @@ pub fn Rows.merged<T: Plain, E>(self, merge: fn(T, T) -> T fails E) -> Rows<T> f
     }
   }
 
-  groups = group_rows(@columns, @values.size)
-  var so_far = List<T?>.filled(groups.members.size, none)
+  distinct = distinct_coordinates(@columns, @values.size)
+  var so_far = List<T?>.filled(distinct.firsts.size, none)
   for row, value in @values {
     invariant every at: List<Int> {
-      every group, member in groups.members {
-        if @is_at(member, at) { identical(folded(@values_at(at, row), merge), so_far[group]) }
+      every place, first in distinct.firsts {
+        if @is_at(first, at) { identical(folded(@values_at(at, row), merge), so_far[place]) }
       }
     }
 
     invariant every at: List<Int> {
-      every group, member in groups.members {
-        if @is_at(member, at) { (so_far[group] is none) == (@values_at(at, row).size == 0) }
+      every place, first in distinct.firsts {
+        if @is_at(first, at) { (so_far[place] is none) == (@values_at(at, row).size == 0) }
       }
     }
 
     invariant every at: List<Int> {
-      @values_at(at, row).size == 0 or any member in groups.members { @is_at(member, at) }
+      @values_at(at, row).size == 0 or any first in distinct.firsts { @is_at(first, at) }
     }
 
-    group = groups.group_of[row]
+    place = distinct.place_of[row]
     spec here = @at(row)
-    prove @is_at(row, here) and @is_at(groups.members[group], here)
+    prove @is_at(row, here) and @is_at(distinct.firsts[place], here)
     proof failure_at_is_final(self, here, row + 1, @values.size, merge)
-    so_far[group] = if so_far[group] is some(earlier) { merge(earlier, value) } else { value }
+    so_far[place] = if so_far[place] is some(earlier) { merge(earlier, value) } else { value }
   }
 
-  var combined = @select(groups.members)
-  combined.values = so_far.map(value => value else panic("each group has a row"))
+  var combined = @select(distinct.firsts)
+  combined.values = so_far.map(value => value else panic("each coordinate has a row"))
   combined
 }
 
@@ -99,46 +99,46 @@ proof fn failure_at_is_final<T: Plain, E>(
   if done < count { failure_at_is_final(given, at, done, count - 1, merge) }
 }
 
-// Rows with the same coordinate form a group. `members` has one row from each group, in order of
-// coordinates, and `group_of` has each row's place in that list.
-type Groups { members: List<Int>, group_of: List<Int> }
+// The different coordinates that some rows have. `firsts` has the first row with each of them, in
+// order of coordinates, and `place_of` has the place of each row's coordinate in that list.
+type Distinct { firsts: List<Int>, place_of: List<Int> }
 
-fn group_rows(columns: [List<Int>], count: Size) -> Groups {
+fn distinct_coordinates(columns: [List<Int>], count: Size) -> Distinct {
   proved require every column in columns { column.size == count }
-  claim result.group_of.size == count
-  claim every member in result.members { 0 <= member < count }
-  claim every row, group in result.group_of {
-    0 <= group < result.members.size and is_tied(columns, row, result.members[group])
+  claim result.place_of.size == count
+  claim every first in result.firsts { 0 <= first < count }
+  claim every row, place in result.place_of {
+    0 <= place < result.firsts.size and is_tied(columns, row, result.firsts[place])
   }
 
-  claim every j in 0..result.members.size {
-    every i in 0..j { not is_tied(columns, result.members[i], result.members[j]) }
+  claim every j in 0..result.firsts.size {
+    every i in 0..j { not is_tied(columns, result.firsts[i], result.firsts[j]) }
   }
 
   order = sorted_rows(columns, every_axis(columns.size), count)
-  var members = List<Int>(), group_of = List.filled(count, 0)
+  var firsts = List<Int>(), place_of = List.filled(count, 0)
   for done, row in order {
     invariant every i in 0..done {
-      0 <= group_of[order[i]] < members.size
-        and is_tied(columns, order[i], members[group_of[order[i]]])
+      0 <= place_of[order[i]] < firsts.size
+        and is_tied(columns, order[i], firsts[place_of[order[i]]])
     }
 
-    invariant every j in 0..members.size {
-      every i in 0..j { is_before(columns, members[i], members[j], 0) }
+    invariant every j in 0..firsts.size {
+      every i in 0..j { is_before(columns, firsts[i], firsts[j], 0) }
     }
 
-    if members.is_empty() or starts_group(columns, members[members.size - 1], row) {
-      members.push(row)
+    if firsts.is_empty() or is_new_coordinate(columns, firsts[firsts.size - 1], row) {
+      firsts.push(row)
     }
 
-    group_of[row] = members.size - 1
+    place_of[row] = firsts.size - 1
   }
 
-  Groups { members, group_of }
+  Distinct { firsts, place_of }
 }
 
 // Says whether a row's coordinate differs from that of the row that was sorted before it.
-fn starts_group(columns: [List<Int>], previous: Int, row: Int) -> Bool {
+fn is_new_coordinate(columns: [List<Int>], previous: Int, row: Int) -> Bool {
   claim if result { is_before(columns, previous, row, 0) } else { is_tied(columns, previous, row) }
 
   for column in columns {

@@ -53,15 +53,15 @@ pub type Counter {
   by_axis: List<List<Cell>>,
   // A count depends on which axes a prefix has, and not on their order, so each key is sorted.
   known: Map<List<Int>, Size>,
-  // `groupings[n]` groups the rows by the axes `path[..n]`. Orders are asked about one after
+  // `numberings[n]` numbers the prefixes on the axes `path[..n]`. Orders are asked about one after
   // another, so the next one usually starts with some of the same axes.
   path: List<Int>,
-  groupings: List<Grouping>,
+  numberings: List<Numbering>,
 }
   claim @by_axis.size == @columns.size and every axis, column in @columns {
     column.size == @row_count and are_sorted_cells(@by_axis[axis], column)
   }
-  claim are_groupings(@groupings, @path, coordinates_of(@columns, @row_count))
+  claim are_numberings(@numberings, @path, coordinates_of(@columns, @row_count))
   claim every key, count in @known {
     count == prefixes_in_use(coordinates_of(@columns, @row_count), key)
   }
@@ -70,8 +70,8 @@ pub spec fn Counter.coordinates(self) -> [[Int]] { coordinates_of(@columns, @row
 
 type Cell { index: Int, row: Int }
 
-// Each row has a group, which is a number in `0..count`.
-type Grouping { group_of: List<Int>, count: Size }
+// Gives each row a number in `0..count`, which it shares with the rows that have the same prefix.
+type Numbering { number_of: List<Int>, count: Size }
 
 pub fn Counter.new(columns: [List<Int>], row_count: Size) -> Counter {
   require columns.all(column => column.size == row_count and column.all(index => index >= 0))
@@ -83,7 +83,7 @@ pub fn Counter.new(columns: [List<Int>], row_count: Size) -> Counter {
     by_axis: columns.map(column => sorted_cells(column)),
     known: Map(),
     path: [],
-    groupings: [Grouping { group_of: List.filled(row_count, 0), count: min(row_count, 1) }],
+    numberings: [Numbering { number_of: List.filled(row_count, 0), count: min(row_count, 1) }],
   }
 }
 
@@ -127,75 +127,75 @@ pub fn Counter.count(edit self, axes: [Int]) -> Size {
 
   shared = @path.common_prefix(axes).size
   @path.truncate(shared)
-  @groupings.truncate(shared + 1)
+  @numberings.truncate(shared + 1)
   for depth in shared..axes.size {
-    invariant @path == axes[..depth] and are_groupings(@groupings, @path, coordinates)
+    invariant @path == axes[..depth] and are_numberings(@numberings, @path, coordinates)
 
     axis = axes[depth]
-    finer = @groupings[depth].split(@by_axis[axis], proof_only(@columns[axis]))
+    finer = @numberings[depth].split(@by_axis[axis], proof_only(@columns[axis]))
     proof one_more_axis(
       coordinates,
       @path,
-      @groupings[depth].group_of,
+      @numberings[depth].number_of,
       axis,
       @columns[axis],
-      finer.group_of,
+      finer.number_of,
     )
-    @groupings.push(finer)
+    @numberings.push(finer)
     @path.push(axis)
   }
 
-  count = @groupings[axes.size].count
-  proof numbers_count_prefixes(coordinates, axes, @groupings[axes.size].group_of)
+  count = @numberings[axes.size].count
+  proof numbers_count_prefixes(coordinates, axes, @numberings[axes.size].number_of)
   @known[key] = count
   count
 }
 
-// Splits each group by the rows' indexes on one more axis. The cells are sorted, so a row starts a
-// new group unless the previous row from its old group had the same index.
-fn Grouping.split(self, cells: [Cell], column: ProofOnly<List<Int>>) -> Grouping {
-  proved require are_sorted_cells(cells, column) and @group_of.size == column.size
-  claim result.count == different(result.group_of).size
-  claim splits(@group_of, column, result.group_of)
+// Numbers the prefixes that have one more axis. The cells are sorted, so a row gets a new number
+// unless the previous row with its old number had the same index.
+fn Numbering.split(self, cells: [Cell], column: ProofOnly<List<Int>>) -> Numbering {
+  proved require are_sorted_cells(cells, column) and @number_of.size == column.size
+  claim result.count == different(result.number_of).size
+  claim splits(@number_of, column, result.number_of)
 
-  var group_of = List.filled(cells.size, 0), count: Size = 0
+  var number_of = List.filled(cells.size, 0), count: Size = 0
   var latest = List.filled(@count, (-1, 0))  // No index is negative.
   for done, cell in cells {
     invariant every i in 0..done {
-      0 <= group_of[cells[i].row] < count and 0 <= @group_of[cells[i].row] < @count
+      0 <= number_of[cells[i].row] < count and 0 <= @number_of[cells[i].row] < @count
     }
 
-    invariant every group in 0..count {
-      any i in 0..done { group_of[cells[i].row] == group }
+    invariant every number in 0..count {
+      any i in 0..done { number_of[cells[i].row] == number }
     }
 
     invariant every i in 0..done {
       every j in 0..done {
-        (group_of[cells[i].row] == group_of[cells[j].row])
-          == (@group_of[cells[i].row] == @group_of[cells[j].row]
+        (number_of[cells[i].row] == number_of[cells[j].row])
+          == (@number_of[cells[i].row] == @number_of[cells[j].row]
             and cells[i].index == cells[j].index)
       }
     }
 
-    // `latest` has the largest index so far in each old group, and the new group that goes with it.
-    invariant every i in 0..done { cells[i].index <= latest[@group_of[cells[i].row]].0 }
-    invariant every group, pair in latest {
+    // `latest` has the largest index so far for each old number, and the new number for that.
+    invariant every i in 0..done { cells[i].index <= latest[@number_of[cells[i].row]].0 }
+    invariant every number, pair in latest {
       pair.0 == -1 or any i in 0..done {
-        @group_of[cells[i].row] == group
+        @number_of[cells[i].row] == number
           and cells[i].index == pair.0
-          and group_of[cells[i].row] == pair.1
+          and number_of[cells[i].row] == pair.1
       }
     }
 
-    edit seen = latest[@group_of[cell.row]]
+    edit seen = latest[@number_of[cell.row]]
     if seen.0 != cell.index {
       seen = (cell.index, count)
       count += 1
     }
 
-    group_of[cell.row] = seen.1
+    number_of[cell.row] = seen.1
   }
 
-  proof every_number_is_used(group_of, count)
-  Grouping { group_of, count }
+  proof every_number_is_used(number_of, count)
+  Numbering { number_of, count }
 }

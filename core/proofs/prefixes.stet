@@ -36,10 +36,10 @@ spec fn splits(coarser: [Int], column: [Int], finer: [Int]) -> Bool {
   }
 }
 
-spec fn are_groupings(groupings: [Grouping], path: [Int], coordinates: [[Int]]) -> Bool {
-  groupings.size == path.size + 1 and every depth, grouping in groupings {
-    grouping.count == different(grouping.group_of).size
-      and numbers_prefixes(grouping.group_of, coordinates, path[..depth])
+spec fn are_numberings(numberings: [Numbering], path: [Int], coordinates: [[Int]]) -> Bool {
+  numberings.size == path.size + 1 and every depth, numbering in numberings {
+    numbering.count == different(numbering.number_of).size
+      and numbers_prefixes(numbering.number_of, coordinates, path[..depth])
   }
 }
 
