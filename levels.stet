@@ -42,8 +42,9 @@ pub type Problem = problem.Problem
 
 pub trait Value = values.Value
 
-// No list can have more items than this, so it's the default for `max_bytes`.
-const largest_list = 1 << 48
+// The limit if `convert` is given none, and the most that `lengthen` counts any limit as. Every
+// slot takes a byte or more, so a layout within it never needs a longer list than Stet allows.
+const default_max_bytes = 1 << 48
 
 // A coordinate has an index for each axis, in the order that the axes were declared.
 pub data Entry<T: Value> { at: List<Int>, value: T }

@@ -11,7 +11,7 @@ fn arrange<T: Value>(axes: [Axis], given: Rows<T>) -> SparseArray<T> {
   claim every at: List<Int>, value: T { result.holds(at, value) == given.holds(at, value) }
   claim result.has_best_layout()
 
-  found = candidates_for(axes, given)
+  found = plans_for(axes, given)
   array = pack(axes, given, found[0].order, found[0].kinds)
   proof packed_types_are_best(array, found[0])
   proof if axes.size <= 6 {
@@ -22,7 +22,7 @@ fn arrange<T: Value>(axes: [Axis], given: Rows<T>) -> SparseArray<T> {
 }
 
 // Measures the layouts that are considered for some rows, and returns them smallest first.
-fn candidates_for<T: Value>(axes: [Axis], given: Rows<T>) -> List<search.Candidate> {
+fn plans_for<T: Value>(axes: [Axis], given: Rows<T>) -> List<search.Plan> {
   claim result.size > 0
   claim every each in result {
     each.is_best_for(given.coordinates(), axes.map(axis => axis.size), T.stored_bytes)
@@ -35,7 +35,7 @@ fn candidates_for<T: Value>(axes: [Axis], given: Rows<T>) -> List<search.Candida
   claim if axes.size <= 6 { search.has_every_order(result, axes.size) }
 
   var counter = Counter.new(given.columns, given.values.size)
-  search.candidates(edit counter, axis_list.sizes_of(axes), T.stored_bytes)
+  search.ranked_plans(edit counter, axis_list.sizes_of(axes), T.stored_bytes)
 }
 
 // Stores rows that all have different coordinates, in this axis order and with these level types.

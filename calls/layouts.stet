@@ -7,8 +7,8 @@ pub fn SparseArray.layout(self) -> List<LevelType> {
   claim layouts.is_layout(
     result,
     @axes,
-    store.order_of(@store.levels),
-    store.kinds_of(@store.levels),
+    store.level_order(@store.levels),
+    store.level_kinds(@store.levels),
   )
 
   @store.levels.map(level => layouts.level_type(@axes[level.axis], level.kind()))
@@ -19,7 +19,7 @@ pub fn SparseArray.bytes(self) -> Int {
   claim result == @measured_bytes() and result == @model_bytes(@layout())
 
   spec counts =
-    layouts.model_counts(@axes, @store.source.coordinates(), store.order_of(@store.levels))
+    layouts.model_counts(@axes, @store.source.coordinates(), store.level_order(@store.levels))
   proof store.size_matches_model(@store, @axes.map(axis => axis.size), counts, T.stored_bytes)
   @store.bytes(T.stored_bytes)
 }
@@ -29,9 +29,9 @@ pub fn SparseArray.bytes_in(self, layout: [LevelType]) -> Int? fails Problem {
   claim succeeds == layouts.is_complete(@axes, layout)
   claim if succeeds { sizes.reports(result, @model_bytes(layout)) }
 
-  order = layouts.order_of(@axes, layout)
-  prove layouts.kinds_of(layout) == layouts.model_kinds(layout)
-  @measure(@store.unpack(), order, layouts.kinds_of(layout))
+  order = layouts.order_of_layout(@axes, layout)
+  prove layouts.kinds_of_layout(layout) == layouts.model_kinds(layout)
+  @measure(@store.unpack(), order, layouts.kinds_of_layout(layout))
 }
 
 // Measures the layouts that are considered for these entries, and returns them smallest first. The
@@ -49,7 +49,7 @@ pub fn SparseArray.candidates(self) -> List<Candidate> {
   }
 
   given = @store.unpack()
-  found = candidates_for(@axes, given)
+  found = plans_for(@axes, given)
   spec coordinates = @store.source.coordinates()
   proof rows.same_entries_same_coordinates(given, @store.source)
   prove every each in found {
@@ -66,7 +66,7 @@ pub fn SparseArray.candidates(self) -> List<Candidate> {
       }
     }
   } by {
-    layouts.candidate_is_least(each, @axes, coordinates, T.stored_bytes)
+    layouts.plan_is_least(each, @axes, coordinates, T.stored_bytes)
   }
 
   found.map(each => {
@@ -76,7 +76,7 @@ pub fn SparseArray.candidates(self) -> List<Candidate> {
 
 // Says which of the candidates is the pick, and why, in lines for a person to read.
 pub fn SparseArray.explain(self) -> Text {
-  found = candidates_for(@axes, @store.unpack())
+  found = plans_for(@axes, @store.unpack())
   text = explanation.explain(@axes, found, T.stored_bytes)
   if @layout() == layouts.layout_of(@axes, found[0].order, found[0].kinds) { return text }
   "This array is stored as {layouts.text_of(@layout())}, and takes {@bytes().with_commas()} bytes.\n"
@@ -88,7 +88,7 @@ pub fn SparseArray.explain(self) -> Text {
 pub fn SparseArray.convert(
   self,
   layout: [LevelType],
-  max_bytes: Int = largest_list,
+  max_bytes: Int = default_max_bytes,
 ) -> SparseArray<T> fails Problem {
   claim succeeds == (layouts.is_complete(@axes, layout) and @model_bytes(layout) <= max_bytes)
   claim if succeeds { result.has_same_entries(self) and result.layout() == layout }
@@ -98,8 +98,8 @@ pub fn SparseArray.convert(
 
   claim if fails :too_large { @model_bytes(layout) > max_bytes }
 
-  order = layouts.order_of(@axes, layout)
-  kinds = layouts.kinds_of(layout)
+  order = layouts.order_of_layout(@axes, layout)
+  kinds = layouts.kinds_of_layout(layout)
   prove kinds == layouts.model_kinds(layout)
   given = @store.unpack()
   bytes = @measure(given, order, kinds) else fail :too_large
@@ -120,7 +120,7 @@ pub fn SparseArray.reorder(self, names: [Text]) -> SparseArray<T> fails Problem 
 
   claim if succeeds { result.has_best_types() }
 
-  order = axis_list.order_of(@axes, names)
+  order = axis_list.order_of_names(@axes, names)
   given = @store.unpack()
   best = search.best_for(order, counts_in(@axes, given, order), T.stored_bytes)
   array = pack(@axes, given, order, best.kinds)

@@ -54,7 +54,7 @@ pub fn SparseArray.lengthen(self, name: Str, size: Int) -> SparseArray<T> fails 
   kept_bytes = sizes.layout_bytes(best.counts, kinds, T.stored_bytes)
   proof layouts.counts_are_the_models(best.counts, axes, given.coordinates(), order)
   prove layouts.is_layout(@layout(), axes, order, kinds)
-  if @limit is some(most) and kept_bytes is some(bytes) and bytes <= min(most, largest_list) {
+  if @limit is some(most) and kept_bytes is some(bytes) and bytes <= min(most, default_max_bytes) {
     kept = pack(axes, given, order, kinds)
     proof size_is_the_models(kept, @layout())
     prove kept.measured_bytes() == bytes

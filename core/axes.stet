@@ -101,7 +101,7 @@ pub spec fn has_each_name_once(axes: [Axis], names: [Text]) -> Bool {
 }
 
 // Returns the numbers of all the axes, in the order of these names.
-pub fn order_of(axes: [Axis], names: [Text]) -> List<Int> fails Problem {
+pub fn order_of_names(axes: [Axis], names: [Text]) -> List<Int> fails Problem {
   claim if are_valid(axes) { succeeds == has_each_name_once(axes, names) }
   claim never fails :too_large
   claim if succeeds { rows.is_order(result, axes.size) }
@@ -153,7 +153,7 @@ pub fn match_up(ours: [Axis], theirs: [Axis]) -> List<Int> fails Problem {
       and every i, axis in ours { theirs[result[i]] == axis }
   }
 
-  order = order_of(theirs, ours.map(axis => axis.name))
+  order = order_of_names(theirs, ours.map(axis => axis.name))
   for number, axis in ours {
     if theirs[order[number]].size != axis.size { fail :different_size(axis.name) }
   }

@@ -3,14 +3,14 @@
 import unicode
 import ../types/axes { Axis }
 import ./layout
-import ./search { Candidate }
+import ./search { Plan }
 import ./sizes { Kind, ValueBytes }
 
-const candidates_shown = 5
+const plans_shown = 5
 
-// The candidates are in order of size, so the first is the pick.
-pub fn explain(axes: [Axis], candidates: [Candidate], value_bytes: ValueBytes) -> Text {
-  pick = candidates[0]
+// The plans are in order of size, so the first is the pick.
+pub fn explain(axes: [Axis], plans: [Plan], value_bytes: ValueBytes) -> Text {
+  pick = plans[0]
   compared = if axes.size <= search.most_axes_for_every_order {
     "Every axis order was"
   } else {
@@ -27,13 +27,13 @@ pub fn explain(axes: [Axis], candidates: [Candidate], value_bytes: ValueBytes) -
     "Bytes with every level compressed: {size_text(all_compressed)}",
     "",
     "{compared} compared, each with its best level types:",
-    candidate_table(axes, candidates),
+    plan_table(axes, plans),
   ]
   lines.join("\n")
 }
 
 // Shows for each level what the whole layout would take if that level alone had the other type.
-fn level_table(axes: [Axis], pick: Candidate, value_bytes: ValueBytes) -> Text {
+fn level_table(axes: [Axis], pick: Plan, value_bytes: ValueBytes) -> Text {
   var rows: List<List<Text>> = [
     ["axis", "size", "prefixes in use", "type", "bytes with the other type"],
   ]
@@ -53,13 +53,13 @@ fn level_table(axes: [Axis], pick: Candidate, value_bytes: ValueBytes) -> Text {
   unicode.format_table(rows, [:left, :right, :right, :left, :right])
 }
 
-// Shows the smallest few candidates, and the largest.
-fn candidate_table(axes: [Axis], candidates: [Candidate]) -> Text {
+// Shows the smallest few plans, and the largest.
+fn plan_table(axes: [Axis], plans: [Plan]) -> Text {
   var rows: List<List<Text>> = [["place", "bytes", "levels"]]
-  for place, candidate in candidates {
-    if place < candidates_shown or place == candidates.size - 1 {
-      levels = layout.text_of(layout.layout_of(axes, candidate.order, candidate.kinds))
-      rows.push(["{place + 1}", candidate.bytes.with_commas(), levels])
+  for place, plan in plans {
+    if place < plans_shown or place == plans.size - 1 {
+      levels = layout.text_of(layout.layout_of(axes, plan.order, plan.kinds))
+      rows.push(["{place + 1}", plan.bytes.with_commas(), levels])
     }
   }
 

@@ -5,7 +5,7 @@ import ../types/layout { LevelType }
 import ../types/problem { Problem }
 import ./axes as axis_list { are_valid }
 import ./prefixes { are_counts, prefixes_in_use }
-import ./search { Candidate }
+import ./search { Plan }
 import ./sizes { Counts, Kind }
 
 // A layout's size under the size model, for entries at these coordinates.
@@ -58,20 +58,14 @@ pub proof fn counts_are_the_models(
   claim counts == model_counts(axes, coordinates, order)
 }
 
-// A candidate's size is that of its own layout, and no layout in its order is smaller.
-pub proof fn candidate_is_least(
-  candidate: Candidate,
-  axes: [Axis],
-  coordinates: [[Int]],
-  value_bytes: Int,
-) {
+// A plan's size is that of its own layout, and no layout in its order is smaller.
+pub proof fn plan_is_least(plan: Plan, axes: [Axis], coordinates: [[Int]], value_bytes: Int) {
   require coordinates.size <= 1 << 48
-  require candidate.is_best_for(coordinates, axes.map(axis => axis.size), value_bytes)
+  require plan.is_best_for(coordinates, axes.map(axis => axis.size), value_bytes)
   claim every layout: List<LevelType> {
-    if model_order(axes, layout) == candidate.order {
+    if model_order(axes, layout) == plan.order {
       bytes = model_bytes(axes, coordinates, layout, value_bytes)
-      candidate.bytes <= bytes
-        and (model_kinds(layout) != candidate.kinds or candidate.bytes == bytes)
+      plan.bytes <= bytes and (model_kinds(layout) != plan.kinds or plan.bytes == bytes)
     }
   }
 }
@@ -86,7 +80,7 @@ pub spec fn is_complete(axes: [Axis], layout: [LevelType]) -> Bool {
 }
 
 // Returns the number of each level's axis.
-pub fn order_of(axes: [Axis], layout: [LevelType]) -> List<Int> fails Problem {
+pub fn order_of_layout(axes: [Axis], layout: [LevelType]) -> List<Int> fails Problem {
   claim if are_valid(axes) { succeeds == is_complete(axes, layout) }
   claim if are_valid(axes) and succeeds { result == model_order(axes, layout) }
 
@@ -97,7 +91,7 @@ pub fn order_of(axes: [Axis], layout: [LevelType]) -> List<Int> fails Problem {
     pigeonhole(names, name => name, axes.map(axis => axis.name))
   }
 
-  axis_list.order_of(axes, names)
+  axis_list.order_of_names(axes, names)
 }
 
 pub fn level_type(axis: Axis, kind: Kind) -> LevelType {
@@ -113,7 +107,7 @@ pub fn names_of(layout: [LevelType]) -> List<Text> {
   })
 }
 
-pub fn kinds_of(layout: [LevelType]) -> List<Kind> {
+pub fn kinds_of_layout(layout: [LevelType]) -> List<Kind> {
   layout.map(level => match level {
     :dense(_) => Kind.dense
     :compressed(_) => Kind.compressed

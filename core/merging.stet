@@ -115,7 +115,7 @@ fn distinct_coordinates(columns: [List<Int>], count: Size) -> Distinct {
     every i in 0..j { not is_tied(columns, result.firsts[i], result.firsts[j]) }
   }
 
-  order = sorted_rows(columns, every_axis(columns.size), count)
+  order = sorted_row_numbers(columns, every_axis(columns.size), count)
   var firsts = List<Int>(), place_of = List.filled(count, 0)
   for done, row in order {
     invariant every i in 0..done {

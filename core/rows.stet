@@ -162,7 +162,7 @@ pub fn Rows.sorted(self, order: [Int]) -> Rows<T> {
     ascends(result.columns_for(order), result.values.size)
   }
 
-  chosen = sorted_rows(@columns, order, @values.size)
+  chosen = sorted_row_numbers(@columns, order, @values.size)
   sorted = @select(chosen)
   proof if @has_no_repeats() and every axis in 0..@columns.size { order.has(axis) } {
     prove every j in 0..@values.size {

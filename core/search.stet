@@ -8,11 +8,13 @@ import ./sizes { Counts, Kind, ValueBytes }
 // would double the passes.
 pub const most_axes_for_every_order = 6
 
-pub data Candidate { order: List<Int>, counts: List<Counts>, kinds: List<Kind>, bytes: Int }
+// A candidate layout as the package works with it, with its axes by number and the counts that it
+// was measured from. Users get it as a `Candidate`, which names them.
+pub data Plan { order: List<Int>, counts: List<Counts>, kinds: List<Kind>, bytes: Int }
 
 // Whether this has the best level types for its order, and their size, for entries at these
 // coordinates.
-pub spec fn Candidate.is_best_for(
+pub spec fn Plan.is_best_for(
   self,
   coordinates: [[Int]],
   axis_sizes: [Int],
@@ -23,7 +25,7 @@ pub spec fn Candidate.is_best_for(
     and @bytes == sizes.model_bytes(@counts, @kinds, value_bytes)
 }
 
-pub spec fn has_every_order(found: [Candidate], rank: Int) -> Bool {
+pub spec fn has_every_order(found: [Plan], rank: Int) -> Bool {
   every order: List<Int> {
     if is_start(order, rank, rank) {
       any each in found { each.order == order }
@@ -32,7 +34,7 @@ pub spec fn has_every_order(found: [Candidate], rank: Int) -> Bool {
 }
 
 // Whether the smallest come first, and those that tie are as a dictionary would list their orders.
-pub spec fn are_ranked(found: [Candidate]) -> Bool {
+pub spec fn are_ranked(found: [Plan]) -> Bool {
   every j in 0..found.size {
     every i in 0..j {
       found[i].bytes < found[j].bytes
@@ -41,12 +43,12 @@ pub spec fn are_ranked(found: [Candidate]) -> Bool {
   }
 }
 
-// Returns the candidates, smallest first.
-pub fn candidates(
+// Returns the plans, smallest first.
+pub fn ranked_plans(
   edit counter: Counter,
   axis_sizes: [Int],
   value_bytes: ValueBytes,
-) -> List<Candidate> {
+) -> List<Plan> {
   spec coordinates = old counter.coordinates()
   claim result.size > 0
     and every each in result { each.is_best_for(coordinates, axis_sizes, value_bytes) }
@@ -54,7 +56,7 @@ pub fn candidates(
   claim if axis_sizes.size <= 6 { has_every_order(result, axis_sizes.size) }
 
   orders = orders_to_try(edit counter, axis_sizes.size)
-  var found = List<Candidate>()
+  var found = List<Plan>()
   for done, order in orders {
     invariant counter.coordinates() == coordinates and found.size == done
 
@@ -64,10 +66,10 @@ pub fn candidates(
   ranked(found)
 }
 
-fn ranked(found: [Candidate]) -> List<Candidate> {
+fn ranked(found: [Plan]) -> List<Plan> {
   claim is_permutation(result, found) and are_ranked(result)
 
-  found.sorted_by(candidate => (candidate.bytes, candidate.order[..]))
+  found.sorted_by(plan => (plan.bytes, plan.order[..]))
 }
 
 pub fn counts_for(edit counter: Counter, axis_sizes: [Int], order: [Int]) -> List<Counts> {
@@ -80,7 +82,7 @@ pub fn counts_for(edit counter: Counter, axis_sizes: [Int], order: [Int]) -> Lis
   })
 }
 
-pub fn best_for(order: [Int], take counts: List<Counts>, value_bytes: ValueBytes) -> Candidate {
+pub fn best_for(order: [Int], take counts: List<Counts>, value_bytes: ValueBytes) -> Plan {
   claim result.order == order and result.counts == old counts
   claim sizes.is_smallest(result.counts, result.kinds, value_bytes)
   claim result.bytes == sizes.model_bytes(result.counts, result.kinds, value_bytes)
@@ -88,7 +90,7 @@ pub fn best_for(order: [Int], take counts: List<Counts>, value_bytes: ValueBytes
   kinds = sizes.best_kinds(counts, value_bytes)
   bytes = sizes.layout_bytes(counts, kinds, value_bytes)
     else panic("the best layout is no larger than compressed levels, which fit in an Int")
-  Candidate { order: copy order, counts, kinds, bytes }
+  Plan { order: copy order, counts, kinds, bytes }
 }
 
 fn orders_to_try(edit counter: Counter, rank: Size) -> List<List<Int>> {

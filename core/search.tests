@@ -6,7 +6,7 @@ test "a full axis goes last and is dense, even if it was declared first" {
   // All 24 hours, for 3 of 1,000 sensors.
   columns = [List.filled_by(72, row => row % 24), List.filled_by(72, row => row / 24 * 100)]
   var counter = Counter.new(columns, 72)
-  found = candidates(edit counter, [24, 1000], 8)
+  found = ranked_plans(edit counter, [24, 1000], 8)
   expect found.map(each => each.order) == [[1, 0], [0, 1]]
   expect found[0].kinds == [:compressed, :dense]
   expect found[0].bytes == (2 + 3) * 8 + 72 * 8 + 2 * 8
@@ -14,7 +14,7 @@ test "a full axis goes last and is dense, even if it was declared first" {
 
 test "in a tie, the declared order is first" {
   var counter = Counter.new([[1, 2], [1, 2], [1, 2]], 2)
-  expect candidates(edit counter, [9, 9, 9], 8).map(each => each.order) == every_order(3)
+  expect ranked_plans(edit counter, [9, 9, 9], 8).map(each => each.order) == every_order(3)
 }
 
 test "past six axes, three orders are tried" {

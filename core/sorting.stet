@@ -37,9 +37,9 @@ pub spec fn is_before(columns: [List<Int>], a: Int, b: Int, axis: Int) -> Bool {
 
 type Keyed { key: Int, row: Int }
 
-// This is a radix sort from the last axis to the first. Each pass takes as many axes as fit in one
-// key, which is usually all of them.
-fn sorted_rows(columns: [List<Int>], order: [Int], count: Size) -> List<Int> {
+// Returns the rows' numbers, sorted by these axes. This is a radix sort from the last axis to the
+// first. Each pass takes as many axes as fit in one key, which is usually all of them.
+fn sorted_row_numbers(columns: [List<Int>], order: [Int], count: Size) -> List<Int> {
   require columns.all(column => column.size == count and column.all(index => index >= 0))
   spec keys = order.map(axis => columns.get(axis) else [])
   claim is_permutation(result, range_list(0, count))

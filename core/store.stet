@@ -46,13 +46,13 @@ spec fn has_entry<T: Exact>(
   }
 }
 
-pub spec fn order_of(levels: [Level]) -> [Int] { levels.map(each => Int(each.axis)) }
-pub spec fn kinds_of(levels: [Level]) -> [Kind] { levels.map(each => each.kind()) }
+pub spec fn level_order(levels: [Level]) -> [Int] { levels.map(each => Int(each.axis)) }
+pub spec fn level_kinds(levels: [Level]) -> [Kind] { levels.map(each => each.kind()) }
 
 spec fn compressed_slots_are_prefixes(levels: [Level], coordinates: [[Int]]) -> Bool {
   every depth, each in levels {
     if each.kind() == :compressed {
-      each.slot_count == prefixes_in_use(coordinates, order_of(levels)[..depth + 1])
+      each.slot_count == prefixes_in_use(coordinates, level_order(levels)[..depth + 1])
     }
   }
 }
@@ -161,7 +161,7 @@ fn nest<T: Plain>(sorted: Rows<T>, axis_sizes: [Int], order: [Int], kinds: [Kind
   claim is_nested(result.levels)
     and has_each_axis_once(result.levels)
     and fit(result.levels, axis_sizes)
-  claim order_of(result.levels) == order
+  claim level_order(result.levels) == order
     and every depth, each in result.levels { each.kind() == kinds[depth] }
   claim compressed_slots_are_prefixes(result.levels, sorted.coordinates())
   claim result.slots.size == sorted.values.size
@@ -198,7 +198,7 @@ fn nest<T: Plain>(sorted: Rows<T>, axis_sizes: [Int], order: [Int], kinds: [Kind
     levels.push(take built.level)
   }
 
-  prove order_of(levels) == order
+  prove level_order(levels) == order
   proof order_has_each_axis(levels, order)
   prove every row, slot in slots {
     every axis in 0..order.size { index_on(levels, axis, slot) == sorted.columns[axis][row] }
@@ -400,8 +400,10 @@ fn skip_empty(filled: BitSet, slot: Size, end: Int) -> Int {
   words = filled.key()
   rest = (words.get(slot / 64) else return end) >> (slot % 64)
   if rest != 0 { return slot + rest.trailing_zeros() }
-  for at in slot / 64 + 1..min((end - 1) / 64 + 1, words.size) {
-    if words[at] != 0 { return at * 64 + words[at].trailing_zeros() }
+  for word_number in slot / 64 + 1..min((end - 1) / 64 + 1, words.size) {
+    if words[word_number] != 0 {
+      return word_number * 64 + words[word_number].trailing_zeros()
+    }
   }
 
   end

@@ -13,24 +13,24 @@ proof fn size_is_the_models<T: Value>(array: SparseArray<T>, layout: [LevelType]
   require layouts.is_layout(
     layout,
     array.axes,
-    store.order_of(array.store.levels),
-    store.kinds_of(array.store.levels),
+    store.level_order(array.store.levels),
+    store.level_kinds(array.store.levels),
   )
   claim array.measured_bytes() == array.model_bytes(layout)
 
-  spec order = store.order_of(array.store.levels)
+  spec order = store.level_order(array.store.levels)
   spec counts = layouts.model_counts(array.axes, array.store.source.coordinates(), order)
   store.size_matches_model(array.store, array.axes.map(axis => axis.size), counts, T.stored_bytes)
 }
 
-proof fn packed_types_are_best<T: Value>(array: SparseArray<T>, best: search.Candidate) {
+proof fn packed_types_are_best<T: Value>(array: SparseArray<T>, best: search.Plan) {
   require best.is_best_for(
     array.store.source.coordinates(),
     array.axes.map(axis => axis.size),
     T.stored_bytes,
   )
-  require store.order_of(array.store.levels) == best.order,
-    store.kinds_of(array.store.levels) == best.kinds
+  require store.level_order(array.store.levels) == best.order,
+    store.level_kinds(array.store.levels) == best.kinds
   claim array.has_best_types() and array.measured_bytes() == best.bytes
 
   store.size_matches_model(
@@ -39,11 +39,11 @@ proof fn packed_types_are_best<T: Value>(array: SparseArray<T>, best: search.Can
     best.counts,
     T.stored_bytes,
   )
-  layouts.candidate_is_least(best, array.axes, array.store.source.coordinates(), T.stored_bytes)
+  layouts.plan_is_least(best, array.axes, array.store.source.coordinates(), T.stored_bytes)
 }
 
 proof fn first_is_least(
-  found: [search.Candidate],
+  found: [search.Plan],
   axes: [Axis],
   coordinates: [[Int]],
   value_bytes: Int,

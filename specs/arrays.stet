@@ -85,7 +85,7 @@ pub spec fn SparseArray.measured_bytes(self) -> Int { @store.measured_bytes(T.st
 // No other level types would take less space, in the axis order that the array has.
 pub spec fn SparseArray.has_best_types(self) -> Bool {
   every other: List<LevelType> {
-    if layouts.model_order(@axes, other) == store.order_of(@store.levels) {
+    if layouts.model_order(@axes, other) == store.level_order(@store.levels) {
       @measured_bytes() <= @model_bytes(other)
     }
   }

@@ -92,7 +92,7 @@ proof fn ancestor_has_index(levels: [Level], depth: Size, slot: Int) {
 }
 
 proof fn order_has_each_axis(levels: [Level], order: [Int]) {
-  require levels.size <= 1 << 48, order_of(levels) == order, is_order(order, levels.size)
+  require levels.size <= 1 << 48, level_order(levels) == order, is_order(order, levels.size)
   claim has_each_axis_once(levels)
 }
 
@@ -128,9 +128,9 @@ proof fn levels_match_model(levels: [Level], counts: [Counts], depth: Int) {
   }
 
   decreases depth
-  claim leaf_count(levels[..depth]) == sizes.model_slots(counts, kinds_of(levels)[..depth])
+  claim leaf_count(levels[..depth]) == sizes.model_slots(counts, level_kinds(levels)[..depth])
   claim levels[..depth].sum(each => each.model_bytes())
-    == sizes.model_level_bytes(counts, kinds_of(levels)[..depth])
+    == sizes.model_level_bytes(counts, level_kinds(levels)[..depth])
 
   if depth > 0 { levels_match_model(levels, counts, depth - 1) }
 }
@@ -146,10 +146,10 @@ pub proof fn size_matches_model<T: Plain>(
     counts,
     store.source.coordinates(),
     axis_sizes,
-    order_of(store.levels),
+    level_order(store.levels),
   )
   claim store.measured_bytes(value_bytes)
-    == sizes.model_bytes(counts, kinds_of(store.levels), value_bytes)
+    == sizes.model_bytes(counts, level_kinds(store.levels), value_bytes)
 
   levels_match_model(store.levels, counts, store.levels.size)
 }
