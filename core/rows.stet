@@ -71,6 +71,29 @@ pub fn Rows.push(edit self, at: [Int], value: T) {
   @values.push(value)
 }
 
+// Adds a row that has the same coordinate as one in other columns.
+fn Rows.push_row(edit self, from: [List<Int>], row: Int, value: T) {
+  proved require @is_even()
+  claim @is_even() and @columns.size == old @columns.size
+  claim if from.size == @columns.size {
+    every at: List<Int>, other: T {
+      @holds(at, other)
+        == ((old self).holds(at, other)
+          or (identical(other, value) and at == from.map(column => column.get(row) else 0)))
+    }
+  }
+
+  spec before = self
+  for axis, edit column in @columns { column.push(from[axis][row]) }
+  @values.push(value)
+
+  prove if from.size == @columns.size {
+    every at: List<Int> {
+      @is_at(before.values.size, at) == (at == from.map(column => column.get(row) else 0))
+    }
+  }
+}
+
 pub fn Rows.coordinate(self, row: Int) -> List<Int> { @columns.map(column => column[row]) }
 
 // Returns these rows, in this order.

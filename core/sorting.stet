@@ -20,6 +20,13 @@ pub spec fn ascends(columns: [List<Int>], count: Int) -> Bool {
   }
 }
 
+// The same, in terms of the rows' coordinates. `coordinates_ascend` leads from that to this.
+pub spec fn Rows.is_in_order(self) -> Bool {
+  every j in 0..@values.size {
+    every i in 0..j { @at(i) < @at(j) }
+  }
+}
+
 pub spec fn is_tied(columns: [List<Int>], a: Int, b: Int) -> Bool {
   every column in columns { column.get(a) == column.get(b) }
 }

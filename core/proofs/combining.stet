@@ -12,23 +12,6 @@ spec fn is_ahead<A: Plain, B: Plain>(ours: Rows<A>, next: Int, theirs: Rows<B>, 
   }
 }
 
-pub spec fn Rows.is_in_order(self) -> Bool {
-  every j in 0..@values.size {
-    every i in 0..j { @at(i) < @at(j) }
-  }
-}
-
-pub proof fn coordinates_ascend<T: Plain>(given: Rows<T>) {
-  require given.is_even(), ascends(given.columns, given.values.size)
-  claim given.is_in_order()
-
-  prove every j in 0..given.values.size {
-    every i in 0..j { given.at(i) < given.at(j) }
-  } by {
-    before_is_less(given.columns, i, j, given.at(i), given.at(j), 0)
-  }
-}
-
 // The earlier of the two next rows has the only values at its coordinate, and leaves the rest
 // ahead.
 proof fn step_is_sound<A: Plain, B: Plain>(

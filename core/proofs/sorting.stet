@@ -89,6 +89,17 @@ pub proof fn before_is_less(
   if axis < columns.size { before_is_less(columns, a, b, first, second, axis + 1) }
 }
 
+pub proof fn coordinates_ascend<T: Plain>(given: Rows<T>) {
+  require given.is_even(), ascends(given.columns, given.values.size)
+  claim given.is_in_order()
+
+  prove every j in 0..given.values.size {
+    every i in 0..j { given.at(i) < given.at(j) }
+  } by {
+    before_is_less(given.columns, i, j, given.at(i), given.at(j), 0)
+  }
+}
+
 // Putting the columns in another order puts each coordinate's indexes in that order.
 pub proof fn turned_rows_hold_the_same<T: Plain>(given: Rows<T>, order: [Int], turned: Rows<T>) {
   require is_order(order, given.columns.size)

@@ -16,7 +16,8 @@ pub proof fn value_is_held<T: Plain>(store: Store<T>, at: [Int]) {
   }
 }
 
-// The same, for just the axes that these levels have.
+// Whether a slot of the last of these levels has the indexes of `at` on their axes, so that a
+// lookup of `at` passes through it.
 spec fn is_on_the_way(levels: [Level], slot: Int, at: [Int]) -> Bool {
   last = levels.last() else return slot == 0
   0 <= slot < last.slot_count
