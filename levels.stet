@@ -143,10 +143,7 @@ pub fn SparseArray.get(self, at: [Int]) -> T? fails Problem {
   claim if succeeds { identical(result, @value_at(at)) }
 
   axis_list.check_coordinate(@axes, at)
-  prove if @value_at(at) is some(value) { @holds(at, value) }
-  found = @store.get(at)
-  prove if found is some(value) { @holds(at, value) }
-  found
+  @store.get(at)
 }
 
 pub fn SparseArray.entry_count(self) -> Size { @store.entry_count() }
@@ -165,18 +162,13 @@ pub fn SparseArray.entries(self) -> List<Entry<T>> {
   }
 
   sorted = @sorted_rows()
-  listed = list_of(sorted)
-  prove every j in 0..listed.size {
-    every i in 0..j { listed[i].at < listed[j].at }
-  } by {
-    rows.before_is_less(sorted.columns, i, j, listed[i].at, listed[j].at, 0)
-  }
-
-  listed
+  proof rows.coordinates_ascend(sorted)
+  list_of(sorted)
 }
 
 fn list_of<T: Value>(given: Rows<T>) -> List<Entry<T>> {
   claim is_list_of(result, given)
+  claim every row, entry in result { entry.at == given.at(row) }
 
   List.filled_by(given.values.size, row => {
     Entry { at: given.coordinate(row), value: given.values[row] }

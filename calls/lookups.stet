@@ -245,11 +245,7 @@ fn SparseArray.look_up<T: Value, Other: Value>(
 
     there = numbers.map(number => given.columns[number][row])
     prove there == axis_list.same_cell(axes, given.at(row), @axes)
-    proof store.value_is_held(@store, there)
-    prove if @value_at(there) is some(value) { @holds(there, value) }
-    each = @store.get(there)
-    prove if each is some(value) { @holds(there, value) }
-    found.push(each)
+    found.push(@store.get(there))
   }
 
   found

@@ -70,7 +70,7 @@ fn SparseArray.rows_on(self, kept: [Int]) -> Rows<T> {
     prove every at: List<Int> {
       identical(projected.values_at(at, projected.values.size), values_under(listed, kept, at))
     } by {
-      rows_have_values_under(projected, listed, kept, at, listed.size)
+      rows_have_values_where(projected, listed, at, listed.size, entry => entry.is_under(kept, at))
     }
   }
 

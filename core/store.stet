@@ -221,6 +221,7 @@ pub fn Store.bytes(self, value_bytes: ValueBytes) -> Int {
 pub fn Store.get(self, at: [Int]) -> T? {
   require at.size == @levels.size
   claim every value: T { identical(result, some(value)) == @holds(at, value) }
+  claim identical(result, @value_at(at))
 
   prove every slot in 0..@values.size {
     is_at(@levels, slot, at) == is_on_the_way(@levels, slot, at)

@@ -65,22 +65,29 @@ proof fn first_is_least(
   }
 }
 
-proof fn rows_have_values_under<T: Value>(
+// If the rows at a coordinate are just the entries that pass a test, they have those entries'
+// values.
+proof fn rows_have_values_where<T: Value>(
   given: Rows<T>,
   entries: [Entry<T>],
-  axes: [Int],
   at: [Int],
   count: Int,
+  is_there: fn(Entry<T>) -> Bool,
 ) {
   require 0 <= count <= entries.size, given.values.size == entries.size
   require every row, entry in entries {
-    identical(given.values[row], entry.value) and given.is_at(row, at) == entry.is_under(axes, at)
+    identical(given.values[row], entry.value) and given.is_at(row, at) == is_there(entry)
   }
 
   decreases count
-  claim identical(given.values_at(at, count), values_under(entries[..count], axes, at))
+  claim identical(
+    given.values_at(at, count),
+    entries[..count].filter(is_there).map(entry => entry.value),
+  )
 
-  if count > 0 { rows_have_values_under(given, entries, axes, at, count - 1) }
+  if count > 0 {
+    rows_have_values_where(given, entries, at, count - 1, is_there)
+  }
 }
 
 proof fn same_value<T: Value>(given: Rows<T>, at: [Int], array: SparseArray<T>, there: [Int]) {

@@ -72,26 +72,3 @@ proof fn rows_have_landed<T: Value>(
     )
   }
 }
-
-proof fn rows_have_values_where<T: Value>(
-  given: Rows<T>,
-  entries: [Entry<T>],
-  at: [Int],
-  count: Int,
-  is_there: fn(Entry<T>) -> Bool,
-) {
-  require 0 <= count <= entries.size, given.values.size == entries.size
-  require every row, entry in entries {
-    identical(given.values[row], entry.value) and given.is_at(row, at) == is_there(entry)
-  }
-
-  decreases count
-  claim identical(
-    given.values_at(at, count),
-    entries[..count].filter(is_there).map(entry => entry.value),
-  )
-
-  if count > 0 {
-    rows_have_values_where(given, entries, at, count - 1, is_there)
-  }
-}

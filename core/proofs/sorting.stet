@@ -73,7 +73,7 @@ proof fn sorted_rows_ascend(from: [List<Int>], count: Int, chosen: [Int], to: [L
 }
 
 // Rows compare as their coordinates do.
-pub proof fn before_is_less(
+proof fn before_is_less(
   columns: [List<Int>],
   a: Int,
   b: Int,
