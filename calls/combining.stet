@@ -26,35 +26,7 @@ pub fn SparseArray.combine<T: Value, Other: Value, Out: Value, E>(
   order = axis_list.match_up(@axes, other.axes)
   ours = @sorted_rows()
   theirs = other.rows_by(order)
-  prove every at: List<Int> { identical(ours.value_at(at), @value_at(at)) } by {
-    same_value(ours, at, self, at)
-  }
-
-  prove every at: List<Int>, there: List<Int> {
-    if axis_list.is_same_cell(@axes, at, other.axes, there) {
-      identical(theirs.value_at(at), other.value_at(there))
-    }
-  } by {
-    prove at == order.map(axis => there[axis])
-    same_value(theirs, at, other, there)
-  }
-
-  prove every at: List<Int> {
-    axis_list.is_inside(@axes, at) or (ours.value_at(at) is none and theirs.value_at(at) is none)
-  } by {
-    prove if ours.value_at(at) is some(value) { ours.holds(at, value) }
-    prove if theirs.value_at(at) is some(value) { theirs.holds(at, value) }
-  }
-
-  prove every at: List<Int> {
-    if @can_combine(other, decide) {
-      rows.can_decide(ours.value_at(at), theirs.value_at(at), decide)
-    }
-  } by {
-    spec there = axis_list.same_cell(@axes, at, other.axes)
-    prove if at.size == @axes.size { axis_list.is_same_cell(@axes, at, other.axes, there) }
-  }
-
+  proof rows_line_up(self, ours, other, theirs, order)
   arrange(@axes, rows.combine(ours, theirs, decide))
 }
 

@@ -90,20 +90,6 @@ proof fn rows_have_values_where<T: Value>(
   }
 }
 
-proof fn same_value<T: Value>(given: Rows<T>, at: [Int], array: SparseArray<T>, there: [Int]) {
-  require every value: T { given.holds(at, value) == array.holds(there, value) }
-  claim identical(given.value_at(at), array.value_at(there))
-
-  store.value_is_held(array.store, there)
-  prove if array.value_at(there) is some(value) {
-    array.holds(there, value) and given.holds(at, value)
-  }
-
-  prove if given.value_at(at) is some(value) {
-    given.holds(at, value) and array.holds(there, value)
-  }
-}
-
 spec fn is_list_of<T: Value>(entries: [Entry<T>], given: Rows<T>) -> Bool {
   entries.size == given.values.size and every row, entry in entries {
     given.is_at(row, entry.at) and identical(entry.value, given.values[row])
