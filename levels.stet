@@ -17,7 +17,8 @@
 pub module
 
 part calls/combining, calls/layouts, calls/lengthening, calls/lookups, calls/slicing, calls/summing
-part packing, specs/arrays, specs/lookups, proofs/combining, proofs/levels, proofs/lookups
+part packing, specs/arrays, specs/lookups
+part proofs/combining, proofs/layouts, proofs/levels, proofs/lookups
 
 import ./core/axes as axis_list
 import ./core/explanation

@@ -18,9 +18,7 @@ pub fn SparseArray.layout(self) -> List<LevelType> {
 pub fn SparseArray.bytes(self) -> Int {
   claim result == @measured_bytes() and result == @model_bytes(@layout())
 
-  spec counts =
-    layouts.model_counts(@axes, @store.source.coordinates(), store.level_order(@store.levels))
-  proof store.size_matches_model(@store, @axes.map(axis => axis.size), counts, T.stored_bytes)
+  proof size_is_the_models(self, @layout())
   @store.bytes(T.stored_bytes)
 }
 
@@ -50,25 +48,7 @@ pub fn SparseArray.candidates(self) -> List<Candidate> {
 
   given = @store.unpack()
   found = plans_for(@axes, given)
-  spec coordinates = @store.source.coordinates()
-  proof rows.same_entries_same_coordinates(given, @store.source)
-  prove every each in found {
-    each.is_best_for(coordinates, @axes.map(axis => axis.size), T.stored_bytes)
-  } by {
-    prefixes.same_coordinates_same_prefixes(given.coordinates(), coordinates, each.order)
-  }
-
-  proof if @axes.size <= 6 { first_is_least(found, @axes, coordinates, T.stored_bytes) }
-  prove every each in found {
-    every layout: List<LevelType> {
-      if layouts.is_layout(layout, @axes, each.order, each.kinds) {
-        each.bytes == @model_bytes(layout)
-      }
-    }
-  } by {
-    layouts.plan_is_least(each, @axes, coordinates, T.stored_bytes)
-  }
-
+  proof plans_measure_the_array(found, given, self)
   found.map(each => {
     Candidate { layout: layouts.layout_of(@axes, each.order, each.kinds), bytes: each.bytes }
   })

@@ -9,62 +9,6 @@ proof fn folds_are_sums<T: Value, E>(builder: Builder<T>, merge: fn(T, T) -> T f
   }
 }
 
-proof fn size_is_the_models<T: Value>(array: SparseArray<T>, layout: [LevelType]) {
-  require layouts.is_layout(
-    layout,
-    array.axes,
-    store.level_order(array.store.levels),
-    store.level_kinds(array.store.levels),
-  )
-  claim array.measured_bytes() == array.model_bytes(layout)
-
-  spec order = store.level_order(array.store.levels)
-  spec counts = layouts.model_counts(array.axes, array.store.source.coordinates(), order)
-  store.size_matches_model(array.store, array.axes.map(axis => axis.size), counts, T.stored_bytes)
-}
-
-proof fn packed_types_are_best<T: Value>(array: SparseArray<T>, best: search.Plan) {
-  require best.is_best_for(
-    array.store.source.coordinates(),
-    array.axes.map(axis => axis.size),
-    T.stored_bytes,
-  )
-  require store.level_order(array.store.levels) == best.order,
-    store.level_kinds(array.store.levels) == best.kinds
-  claim array.has_best_types() and array.measured_bytes() == best.bytes
-
-  store.size_matches_model(
-    array.store,
-    array.axes.map(axis => axis.size),
-    best.counts,
-    T.stored_bytes,
-  )
-  layouts.plan_is_least(best, array.axes, array.store.source.coordinates(), T.stored_bytes)
-}
-
-proof fn first_is_least(
-  found: [search.Plan],
-  axes: [Axis],
-  coordinates: [[Int]],
-  value_bytes: Int,
-) {
-  require coordinates.size <= 1 << 48, axes.size <= 6, found.size > 0
-  require every each in found {
-    found[0].bytes <= each.bytes
-      and each.is_best_for(coordinates, axes.map(axis => axis.size), value_bytes)
-  }
-
-  require search.has_every_order(found, axes.size)
-  claim every layout: List<LevelType> {
-    if layouts.is_complete(axes, layout) {
-      found[0].bytes <= layouts.model_bytes(axes, coordinates, layout, value_bytes)
-    }
-  } by {
-    spec order = layouts.model_order(axes, layout)
-    prove any each in found { each.order == order }
-  }
-}
-
 // If the rows at a coordinate are just the entries that pass a test, they have those entries'
 // values.
 proof fn rows_have_values_where<T: Value>(
