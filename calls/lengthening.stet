@@ -48,21 +48,29 @@ pub fn SparseArray.lengthen(self, name: Str, size: Int) -> SparseArray<T> fails 
 
   axes = axis_list.replace_at(@axes, number, Axis { name, size })
   order = @store.levels.map(level => Int(level.axis))
-  kinds = @store.levels.map(level => level.kind())
+  present = @store.levels.map(level => level.kind())
   given = @store.unpack()
-  var best = search.best_for(order, counts_in(axes, given, order), T.stored_bytes)
-  kept_bytes = sizes.layout_bytes(best.counts, kinds, T.stored_bytes)
+  best = search.best_for(order, counts_in(axes, given, order), T.stored_bytes)
+  present_bytes = sizes.layout_bytes(best.counts, present, T.stored_bytes)
+  limit = limit_after(@limit, present_bytes)
+
+  // If the present types tie with the best, they win, so that a layout only changes to save space.
+  kinds = if limit is not none or present_bytes == best.bytes { present } else { best.kinds }
+  array = pack(axes, given, order, kinds)
   proof layouts.counts_are_the_models(best.counts, axes, given.coordinates(), order)
-  prove layouts.is_layout(@layout(), axes, order, kinds)
-  if @limit is some(most) and kept_bytes is some(bytes) and bytes <= min(most, default_max_bytes) {
-    kept = pack(axes, given, order, kinds)
-    proof size_is_the_models(kept, @layout())
-    prove kept.measured_bytes() == bytes
-    return SparseArray { ..kept, limit: most }
+  proof layouts.sizes_are_ignored(@layout(), @axes, axes)
+  proof if limit is none {
+    packed_types_are_best(array, search.Plan { ..best, kinds })
+  } else {
+    size_is_the_models(array, @layout())
+    prove array.measured_bytes() == present_bytes
   }
 
-  if kept_bytes == best.bytes { best.kinds = kinds }
-  array = pack(axes, given, order, best.kinds)
-  proof packed_types_are_best(array, best)
-  array
+  SparseArray { ..array, limit }
+}
+
+// Returns the limit that an array still has if its level types would take this much space. Once
+// they're over it, they count as the package's, and there's no limit.
+fn limit_after(limit: Int?, bytes: Int?) -> Int? {
+  if (try bytes) <= min(try limit, default_max_bytes) { limit } else { none }
 }

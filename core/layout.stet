@@ -47,6 +47,13 @@ pub spec fn is_layout(layout: [LevelType], axes: [Axis], order: [Int], kinds: [K
   model_order(axes, layout) == order and model_kinds(layout) == kinds
 }
 
+// A layout's order depends on the axes' names alone.
+pub proof fn sizes_are_ignored(layout: [LevelType], axes: [Axis], resized: [Axis]) {
+  require resized.size == axes.size,
+    every number, axis in axes { resized[number].name == axis.name }
+  claim model_order(resized, layout) == model_order(axes, layout)
+}
+
 pub proof fn counts_are_the_models(
   counts: [Counts],
   axes: [Axis],
