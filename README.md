@@ -183,7 +183,7 @@ The model leaves out the axes' names, and the lists' headers and spare capacity.
 No operation visits a cell that has no slot. For four axes, bench/main.stet built an array of a million entries in 0.4 s, and one of ten million in 7 s. Working memory is several times the array's size: its whole run on ten million peaked at 2.9 GB. Applying a table to a million entries, or grouping them, takes about as long as building them, and lengthening an axis about half as long.
 
 ## What's proved
-The proofs say what a call does if it returns or is refused, and not that it never panics or runs out of memory. They're for values of Int, F64 and three small types in proved.stet, and not for a type of yours.
+The proofs say what a call does if it returns or is refused, and not that it never panics or runs out of memory. They're for values of Int, F64 and three small types in proofs/samples.stet, and not for a type of yours.
 
 Where a call takes a function of yours, they're for a few sample functions. In three cases they also cover every function that has no effects and can't fail: merging Ints, combining Ints with floats to get Ints, and applying a table of floats to Ints to get floats.
 - **Every layout gives the same value at every coordinate,** and none where there's no entry. `get` and `add` refuse just the coordinates that are outside the array, and no operation leaves an entry outside it.
