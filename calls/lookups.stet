@@ -241,6 +241,8 @@ fn SparseArray.look_up<T: Value, Other: Value>(
   var found = List<T?>()
   for row in 0..given.values.size {
     invariant found.size == row
+
+    // Each row so far has the value at its own indexes.
     invariant every done, each in found { identical(each, @value_for(axes, given.at(done))) }
 
     there = numbers.map(number => given.columns[number][row])

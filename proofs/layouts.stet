@@ -78,6 +78,7 @@ proof fn plans_measure_the_array<T: Value>(
       }
     }
   } by {
+    // A plan that's best for these coordinates has the size of its own layout.
     layouts.plan_is_least(each, array.axes, coordinates, T.stored_bytes)
   }
 
