@@ -1,10 +1,9 @@
 import ../levels { SparseArray }
 import ./helpers {
   Cell, LayoutNumber, Model, array_of, axis, cube, cube_in, entries_of, every_coordinate,
-  expect_holds, in_every_layout, line_of, model_of, pairs_of, sales, table_in, table_shapes,
+  expect_holds, in_every_layout, line_of, model_of, multiply, pairs_of, sales, table_in,
+  table_shapes,
 }
-
-fn multiply(count: Int, factor: Int?) -> Int? { count * (try factor) }
 
 fn prices() -> SparseArray<F64> { line_of(axis("product", 3), [2.5, 4.0]) }
 

@@ -1,16 +1,9 @@
-import ../levels { LevelType }
 import ./helpers {
-  array_of, axis, every_coordinate, expect_holds, layouts_for, model_bytes, model_of,
+  array_of, axis, every_coordinate, expect_holds, layouts_for, model_bytes, model_of, names_in,
 }
 
 type Bit = Int where 0 <= it < 2
 type Rank = Int where 0 <= it <= 7
-
-fn names_in(layout: [LevelType]) -> List<Text> {
-  layout.map(level => match level {
-    :dense(name) | :compressed(name) => copy name
-  })
-}
 
 test "arrays of up to seven axes agree with the model, and have the best level types" (
   rank: Rank,

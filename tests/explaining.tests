@@ -1,7 +1,7 @@
 import ../levels { SparseArray }
 import ./helpers {
-  Cell, LayoutNumber, array_of, axis, cube, cube_in, cube_layouts, cube_orders, every_coordinate,
-  pairs_of, sales,
+  AxisNumber, Cell, LayoutNumber, array_of, axis, cube, cube_in, cube_layouts, cube_orders,
+  every_coordinate, pairs_of, sales,
 }
 
 test "each candidate has its layout's size, and the first is the smallest and the pick" (
@@ -58,7 +58,6 @@ test "an explanation says how an array is stored, and not how it came to be" {
 }
 
 type OrderNumber = Int where 0 <= it < 6
-type AxisNumber = Int where 0 <= it < 3
 type Extra = Int where 0 <= it <= 30
 
 // These are the calls that can leave an array in a layout other than the pick.

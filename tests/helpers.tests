@@ -11,6 +11,9 @@ pub data Cell { x: X, y: Y, z: Z, value: i8 }
 
 pub const cube: List<Axis> = [axis("x", 2), axis("y", 3), axis("z", 5)]
 
+// The place of one of the cube's axes in a coordinate.
+pub type AxisNumber = Int where 0 <= it < 3
+
 pub fn axis(name: Str, size: Int) -> Axis { Axis { name, size } }
 
 pub fn builder_of<T: Value>(axes: [Axis], entries: [(List<Int>, T)]) -> Builder<T> {
@@ -60,6 +63,15 @@ pub const cube_orders: List<List<Text>> = [
   ["z", "y", "x"],
 ]
 
+fn name_of(level: LevelType) -> Text {
+  match level {
+    :dense(name) | :compressed(name) => copy name
+  }
+}
+
+// Returns a layout's axis order.
+pub fn names_in(layout: [LevelType]) -> List<Text> { layout.map(name_of) }
+
 // Returns every choice of level types for an order.
 pub fn layouts_for(order: [Text]) -> List<List<LevelType>> {
   var found: List<List<LevelType>> = [[]]
@@ -82,8 +94,8 @@ pub fn cube_in(layout: LayoutNumber, cells: [Cell]) -> SparseArray<Int> {
 pub fn model_bytes(axes: [Axis], coordinates: [List<Int>], layout: [LevelType], price: Int) -> Int {
   var bytes = 0, slots = 1, above = List<Int>()
   for level in layout {
-    number = axes.find_where(it => level == :dense(it.name) or level == :compressed(it.name))
-      else panic("it's a layout of these axes")
+    number =
+      axes.find_where(it => it.name == name_of(level)) else panic("it's a layout of these axes")
     above.push(number)
     if level is :dense(_) {
       slots *= max(axes[number].size, 1)
@@ -120,10 +132,7 @@ fn choices_of(count: Size, limit: Int) -> List<List<Int>> {
 // Returns a table of this shape that holds what the model does, in one of its layouts.
 pub fn table_in(layout: LayoutNumber, shape: [Int], model: Model) -> SparseArray<Int> {
   axes = shape.map(number => cube[number])
-  order = cube_layouts[layout].filter(level => {
-    axes.any(each => level == :dense(each.name) or level == :compressed(each.name))
-  })
-
+  order = cube_layouts[layout].filter(level => axes.any(each => each.name == name_of(level)))
   array_of(axes, model.map((at, value) => (at, value))).convert(order)
 }
 
@@ -141,3 +150,6 @@ pub fn sales() -> SparseArray<Int> { sales_builder().build() }
 pub fn line_of<T: Value>(along: Axis, values: [T]) -> SparseArray<T> {
   array_of([along], List.filled_by(values.size, index => ([index].list(), values[index])))
 }
+
+// A rule for `apply`, which drops an entry that looks up nothing.
+pub fn multiply(count: Int, factor: Int?) -> Int? { count * (try factor) }

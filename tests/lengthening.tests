@@ -1,10 +1,10 @@
 import ../levels { Axis, SparseArray }
 import ./helpers {
-  Cell, LayoutNumber, array_of, axis, cube, cube_in, cube_layouts, cube_orders, entries_of,
-  expect_holds, in_every_layout, layouts_for, line_of, model_bytes, model_of, pairs_of, sales,
+  AxisNumber, Cell, LayoutNumber, array_of, axis, cube, cube_in, cube_layouts, cube_orders,
+  entries_of, expect_holds, in_every_layout, layouts_for, line_of, model_bytes, model_of, multiply,
+  names_in, pairs_of, sales,
 }
 
-type AxisNumber = Int where 0 <= it < 3
 type Extra = Int where 0 <= it <= 12
 
 fn longer_cube(number: AxisNumber, extra: Int) -> List<Axis> {
@@ -69,8 +69,6 @@ test "new figures can be added once the sizes match" {
   expect both.entry_count() == 7 and both.total() == 23
   expect both.get([0, 0]) == 3 and both.get([1, 4]) == 7
 }
-
-fn multiply(count: Int, price: Int?) -> Int? { count * (try price) }
 
 test "a longer price list can be applied once the sizes match" {
   prices = line_of(axis("product", 4), [10, 20, 30, 40])
@@ -172,12 +170,7 @@ test "types that were set with no limit give way only if they can't be built at 
   size = each(1 << 48, 1 << 62, Int.max_value())
   for array in in_every_layout(sales()) {
     longer = array.lengthen("day", size)
-    order: List<Text> = if array.layout()[0] is :dense("day") | :compressed("day") {
-      ["day", "product"]
-    } else {
-      ["product", "day"]
-    }
-
+    order = names_in(array.layout())
     is_dense = array.layout().has(:dense("day"))
     expect longer.layout() == if is_dense { longer.reorder(order).layout() } else { array.layout() }
     expect longer.entries() == array.entries() and longer.get([2, size - 1]) is none

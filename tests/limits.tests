@@ -2,8 +2,8 @@
 
 import ../levels { LevelType, SparseArray }
 import ./helpers {
-  Cell, LayoutNumber, array_of, axis, cube, cube_layouts, cube_orders, expect_holds, layouts_for,
-  line_of, model_bytes, model_of, pairs_of, sales,
+  AxisNumber, Cell, LayoutNumber, array_of, axis, cube, cube_layouts, expect_holds, layouts_for,
+  line_of, model_bytes, model_of, names_in, pairs_of, sales,
 }
 
 const all_dense: List<LevelType> = [:dense("product"), :dense("day")]
@@ -60,7 +60,6 @@ test "a limit over 2^48 bytes counts as 2^48" {
   expect_sales_in(array.lengthen("day", 1 << 44), days_listed, 136)
 }
 
-type AxisNumber = Int where 0 <= it < 3
 type Extra = Int where 0 <= it <= 4
 
 // How far a limit is above the size at the time. Sizes go up in eights, so many limits are met
@@ -81,7 +80,7 @@ test "set types last just while they fit the latest limit, and then are the pack
   var array = array_of(cube, pairs_of(cells)), axes = copy cube
   for round in rounds {
     var layout = copy cube_layouts[round.layout], is_mine = true
-    order = cube_orders.first_where(it => layouts_for(it).has(layout)) else panic("it has one")
+    order = names_in(layout)
     limit = round.spare.map(words => model_bytes(axes, coordinates, layout, 8) + 8 * words)
     array = if limit is some(bytes) { array.convert(layout, bytes) } else { array.convert(layout) }
     for (number, extra) in round.steps {
