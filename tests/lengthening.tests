@@ -1,8 +1,10 @@
+// set_types.tests has what becomes of level types that were set with `convert`.
+
 import ../levels { Axis, SparseArray }
 import ./helpers {
   AxisNumber, Cell, LayoutNumber, array_of, axis, cube, cube_in, cube_layouts, cube_orders,
   entries_of, expect_holds, in_every_layout, layouts_for, line_of, model_bytes, model_of, multiply,
-  names_in, pairs_of, sales,
+  pairs_of, sales,
 }
 
 type Extra = Int where 0 <= it <= 12
@@ -11,7 +13,7 @@ fn longer_cube(number: AxisNumber, extra: Int) -> List<Axis> {
   cube.map(it => if it == cube[number] { axis(it.name, it.size + extra) } else { it })
 }
 
-test "lengthening any axis of any layout that was set keeps it, and just the same entries" (
+test "lengthening any axis in any layout keeps just the same entries" (
   cells: List<Cell>,
   layout: LayoutNumber,
   number: AxisNumber,
@@ -148,31 +150,4 @@ test "level types are kept in a tie, even if building would choose the others" {
   rival = longer.reorder(["a", "b"])
   expect array.layout() == [:compressed("a"), :dense("b")] and longer.layout() == array.layout()
   expect rival.layout() == [:dense("a"), :compressed("b")] and rival.bytes() == longer.bytes()
-}
-
-test "types that were set stay through each lengthening, even if they were once the smallest" {
-  for array in in_every_layout(sales()) {
-    longer = array.lengthen("day", 4).lengthen("day", 6).lengthen("product", 9).lengthen("day", 99)
-    expect longer.layout() == array.layout() and longer.entries() == array.entries()
-  }
-
-  expect sales().convert(sales().layout()).lengthen("day", 1000).bytes() == 24_376
-}
-
-test "other calls hand the choice of types back to the package" {
-  set = sales().convert([:dense("product"), :dense("day")])
-  for array in [set.reorder(["product", "day"]), set.slice("day", 0, 4), set.plus(set)] {
-    expect array.lengthen("day", 1000).bytes() == 136
-  }
-}
-
-test "types that were set with no limit give way only if they can't be built at all" {
-  size = each(1 << 48, 1 << 62, Int.max_value())
-  for array in in_every_layout(sales()) {
-    longer = array.lengthen("day", size)
-    order = names_in(array.layout())
-    is_dense = array.layout().has(:dense("day"))
-    expect longer.layout() == if is_dense { longer.reorder(order).layout() } else { array.layout() }
-    expect longer.entries() == array.entries() and longer.get([2, size - 1]) is none
-  }
 }

@@ -1,9 +1,10 @@
-// The limit that's given to `convert` decides how long lengthening keeps the level types.
+// What becomes of level types that were set with `convert`. Lengthening keeps them while they fit
+// the limit, and other calls hand the choice back to the package.
 
 import ../levels { LevelType, SparseArray }
 import ./helpers {
-  AxisNumber, Cell, LayoutNumber, array_of, axis, cube, cube_layouts, expect_holds, layouts_for,
-  line_of, model_bytes, model_of, names_in, pairs_of, sales,
+  AxisNumber, Cell, LayoutNumber, array_of, axis, cube, cube_layouts, expect_holds, in_every_layout,
+  layouts_for, line_of, model_bytes, model_of, names_in, pairs_of, sales,
 }
 
 const all_dense: List<LevelType> = [:dense("product"), :dense("day")]
@@ -14,6 +15,15 @@ fn limited() -> SparseArray<Int> { sales().convert(all_dense, max_bytes: 1000) }
 fn expect_sales_in(array: SparseArray<Int>, layout: [LevelType], bytes: Int) {
   expect array.layout() == layout and array.bytes() == bytes
   expect array.entries() == sales().entries()
+}
+
+test "types that were set stay through each lengthening, even if they were once the smallest" {
+  for array in in_every_layout(sales()) {
+    longer = array.lengthen("day", 4).lengthen("day", 6).lengthen("product", 9).lengthen("day", 99)
+    expect longer.layout() == array.layout() and longer.entries() == array.entries()
+  }
+
+  expect sales().convert(sales().layout()).lengthen("day", 1000).bytes() == 24_376
 }
 
 test "types that were set are kept up to their limit, and no further" {
@@ -42,15 +52,14 @@ test "converting again replaces the limit" {
   }
 }
 
-test "using a table or summing drops the limit, even if no entry changes" {
-  set = sales().convert(all_dense, max_bytes: 1_000_000)
-  day = axis("day", 4)
-  for array in [
-    set.apply(set, (value, _) => some(value)),
-    set.group("day", line_of(day, [0, 1, 2, 3]), day),
-    set.sum_over([]),
-  ] {
-    expect_sales_in(array.lengthen("day", 1000), days_listed, 136)
+test "types that were set with no limit give way only if they can't be built at all" {
+  size = each(1 << 48, 1 << 62, Int.max_value())
+  for array in in_every_layout(sales()) {
+    longer = array.lengthen("day", size)
+    order = names_in(array.layout())
+    is_dense = array.layout().has(:dense("day"))
+    expect longer.layout() == if is_dense { longer.reorder(order).layout() } else { array.layout() }
+    expect longer.entries() == array.entries() and longer.get([2, size - 1]) is none
   }
 }
 
@@ -58,6 +67,23 @@ test "a limit over 2^48 bytes counts as 2^48" {
   array = sales().convert(all_dense, max_bytes: Int.max_value())
   expect_sales_in(array.lengthen("day", 1000), all_dense, 24_376)
   expect_sales_in(array.lengthen("day", 1 << 44), days_listed, 136)
+}
+
+test "other calls hand the choice of types back to the package, even if no entry changes" {
+  day = axis("day", 4)
+  for set in [sales().convert(all_dense), sales().convert(all_dense, max_bytes: 1_000_000)] {
+    for array in [
+      set.reorder(["product", "day"]),
+      set.slice("day", 0, 4),
+      set.apply(set, (value, _) => some(value)),
+      set.group("day", line_of(day, [0, 1, 2, 3]), day),
+      set.sum_over([]),
+    ] {
+      expect_sales_in(array.lengthen("day", 1000), days_listed, 136)
+    }
+
+    expect set.plus(set).lengthen("day", 1000).bytes() == 136
+  }
 }
 
 type Extra = Int where 0 <= it <= 4
