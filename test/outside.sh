@@ -1,6 +1,6 @@
 #!/bin/sh
 # Each of these programs is proved and released from a project of its own, and gives the right answer.
-. test/project.sh
+. test/helpers/project.sh
 
 # The README's first example prints what the README says, and then the blank line that ends an explanation.
 new_project readme <<END

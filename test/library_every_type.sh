@@ -1,7 +1,7 @@
 #!/bin/sh
 # A library can take and return each of the package's public types, in five languages. Arrays and
 # builders go inside a type of the library's own, as README.md says.
-. test/project.sh
+. test/helpers/project.sh
 
 # The README's library, with a call for each of the other types.
 new_library every_type <<END

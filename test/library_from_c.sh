@@ -1,7 +1,7 @@
 #!/bin/sh
 # A library that imports the package is released for C, and gives its caller the right answers.
-. test/project.sh
-. test/totals_library.sh
+. test/helpers/project.sh
+. test/helpers/totals_library.sh
 needs cc
 
 # C gets the refusal's case and the axis's name, and words it for itself.

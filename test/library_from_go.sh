@@ -1,7 +1,7 @@
 #!/bin/sh
 # A library that imports the package is released for Go, and gives its caller the right answers.
-. test/project.sh
-. test/totals_library.sh
+. test/helpers/project.sh
+. test/helpers/totals_library.sh
 needs go
 
 release_totals_for go

@@ -1,6 +1,6 @@
 #!/bin/sh
 # A program can prove what its tables give, for its own types and rules, even if those may panic.
-. test/project.sh
+. test/helpers/project.sh
 
 new_project rules <<'END'
 import acme/levels { Axis, Builder, SparseArray, Value }

@@ -1,7 +1,7 @@
 #!/bin/sh
 # A library that imports the package is released for JavaScript, and gives its caller the right answers.
-. test/project.sh
-. test/totals_library.sh
+. test/helpers/project.sh
+. test/helpers/totals_library.sh
 
 # JavaScript's caller is a Stet test that's built as JavaScript, so the script doesn't need Node.
 release_totals_for js

@@ -1,6 +1,6 @@
 #!/bin/sh
 # A program that appends a day's sales is proved and released, with claims of its own and without.
-. test/project.sh
+. test/helpers/project.sh
 
 # Prints the program. It takes the claims for the function that lengthens an axis.
 program() {

@@ -1,6 +1,6 @@
 #!/bin/sh
 # A program can prove claims of its own from the package's, even if its way of adding may panic.
-. test/project.sh
+. test/helpers/project.sh
 
 new_project merge <<'END'
 import acme/levels { Axis, Builder, SparseArray }

@@ -1,6 +1,6 @@
 #!/bin/sh
 # A report on a million sales is proved and released, and gets the same figures as a plain loop.
-. test/project.sh
+. test/helpers/project.sh
 
 # Prints the program. It takes a claim for the function that uses the tables.
 program() {
