@@ -30,4 +30,4 @@ int main(void) {
 END
 cc -iquote dist/c caller.c dist/c/totals_rt.c dist/c/libtotals.a -pthread -o caller
 ./caller >printed
-expect_answers
+expect_printed "$answers"

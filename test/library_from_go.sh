@@ -30,4 +30,4 @@ func main() {
 }
 END
 (cd dist/go && GOCACHE="$scratch/go.built" go run ./caller) >printed
-expect_answers
+expect_printed "$answers"

@@ -16,4 +16,4 @@ for size in [3, -1]:
         except Problem as problem:
             print(problem)
 END
-expect_answers
+expect_printed "$answers"

@@ -22,4 +22,4 @@ fn main() {
 }
 END
 (cd dist/rust && cargo run --quiet --offline --example caller) >printed
-expect_answers
+expect_printed "$answers"

@@ -5,16 +5,7 @@
 
 # A call that's added to the package has to be added to the program too.
 for call in $(sed -nE 's/^pub fn ([A-Za-z]+\.)?([a-z_0-9]+).*/\2/p' levels.stet calls/*.stet); do
-  program "" | grep -q "\.$call(" || { echo "the program doesn't call $call" >&2; exit 1; }
+  every_call_program | grep -q "\.$call(" || { echo "the program doesn't call $call" >&2; exit 1; }
 done
 
-# A program that has no claims isn't asked to prove any of the package's.
-new_project no_claims <<END
-$(program "")
-END
-release_and_run
-if grep "^deps/" proved >&2; then
-  echo "the program had to prove those claims of the package's" >&2
-  exit 1
-fi
-expect_answers
+every_call_program | expect_without_claims every_call "$answers"

@@ -4,8 +4,4 @@
 . test/helpers/every_call_program.sh
 
 # It relies on the package's claims, so it proves them again, for its own types and closures.
-new_project with_a_claim <<END
-$(program "claim if succeeds { result.has_best_layout() }")
-END
-release_and_run
-expect_answers
+every_call_program | expect_program every_call_with_claims "$answers"

@@ -2,9 +2,12 @@
 # A program that appends a day's sales is proved and released, with claims of its own and without.
 . test/helpers/project.sh
 
-# Prints the program. It takes the claims for the function that lengthens an axis.
-program() {
-  cat <<END
+answers="\
+[3 at [0, 0], 1 at [0, 1], 4 at [0, 3], 5 at [1, 1], 7 at [1, 4], 3 at [2, 2], 0 at [2, 3]]
+[dense product, compressed day]
+the axis day can't be lengthened to less than its present size"
+
+expect_with_and_without_claims lengthening "$answers" <<'END'
 import acme/levels { Axis, Builder, SparseArray }
 
 fn sales_of(days: Int, entries: [(Int, Int, Int)]) -> SparseArray<Int> {
@@ -14,7 +17,8 @@ fn sales_of(days: Int, entries: [(Int, Int, Int)]) -> SparseArray<Int> {
 }
 
 fn with_days(sales: SparseArray<Int>, days: Int) -> SparseArray<Int> {
-  $1
+  claim if succeeds and sales.holds([2, 3], 0) { result.holds([2, 3], 0) }
+  claim if succeeds and result.holds([0, 4], 1) { sales.holds([0, 4], 1) }
 
   sales.lengthen("day", days)
 }
@@ -27,25 +31,3 @@ fn main() {
   _ = with_days(sales, 3) catch problem { Console.print("{problem}") }
 }
 END
-}
-
-expect_answers() {
-  diff - printed <<'END'
-[3 at [0, 0], 1 at [0, 1], 4 at [0, 3], 5 at [1, 1], 7 at [1, 4], 3 at [2, 2], 0 at [2, 3]]
-[dense product, compressed day]
-the axis day can't be lengthened to less than its present size
-END
-}
-
-new_project no_claims <<END
-$(program "")
-END
-release_and_run
-expect_answers
-
-new_project with_claims <<END
-$(program "claim if succeeds and sales.holds([2, 3], 0) { result.holds([2, 3], 0) }
-  claim if succeeds and result.holds([0, 4], 1) { sales.holds([0, 4], 1) }")
-END
-release_and_run
-expect_answers

@@ -2,9 +2,7 @@
 # A report on a million sales is proved and released, and gets the same figures as a plain loop.
 . test/helpers/project.sh
 
-# Prints the program. It takes a claim for the function that uses the tables.
-program() {
-  cat <<END
+expect_with_and_without_claims revenue "[category in 0..40, month in 0..12] 480 true" <<'END'
 import acme/levels { Axis, Builder, SparseArray }
 import random
 
@@ -26,7 +24,7 @@ fn by_category_and_month(
   categories: SparseArray<Int>,
   months: SparseArray<Int>,
 ) -> SparseArray<Int> {
-  $1
+  claim if succeeds { result.axes.size == sales.axes.size and result.has_best_layout() }
 
   sales.apply(cents, (count, price) => some(count * (price else fail NoPrice {})))
     .group("product", categories, Axis { name: "category", size: 40 })
@@ -60,19 +58,3 @@ fn main() {
   Console.print("{report.axes} {report.entry_count()} {agrees}")
 }
 END
-}
-
-expect_report() {
-  release_and_run
-  echo "[category in 0..40, month in 0..12] 480 true" | diff - printed
-}
-
-new_project no_claims <<END
-$(program "")
-END
-expect_report
-
-new_project with_a_claim <<END
-$(program 'claim if succeeds { result.axes.size == sales.axes.size and result.has_best_layout() }')
-END
-expect_report

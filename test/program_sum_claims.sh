@@ -2,7 +2,11 @@
 # A program can prove claims of its own from the package's, even if its way of adding may panic.
 . test/helpers/project.sh
 
-new_project merge <<'END'
+answers="\
+[5 at [1]] [3 at [1]]
+[6 at [1]] [6 at [1]]"
+
+expect_program merge "$answers" <<'END'
 import acme/levels { Axis, Builder, SparseArray }
 
 fn totals(builder: Builder<Int>) -> SparseArray<Int> {
@@ -33,10 +37,8 @@ fn main() {
   Console.print("{merged(builder, (a, b) => a * b).entries()} {merged(builder, product).entries()}")
 }
 END
-release_and_run
-printf '[5 at [1]] [3 at [1]]\n[6 at [1]] [6 at [1]]\n' | diff - printed
 
-new_project own_type <<'END'
+expect_program own_type "[([1], 5)]" <<'END'
 import acme/levels { Axis, Builder, SparseArray, Value }
 
 type Count { number: Int }
@@ -61,11 +63,9 @@ fn main() {
   Console.print("{totals(builder).entries().map(entry => (entry.at, entry.value.number))}")
 }
 END
-release_and_run
-echo "[([1], 5)]" | diff - printed
 
 # Stet can't see that the first of these sums ends, or that the second doesn't overflow.
-new_project sums_with_loops <<'END'
+expect_program sums_with_loops "6 9" <<'END'
 import acme/levels { Axis, Builder, SparseArray, Value }
 
 type Divisor { number: Int }
@@ -107,5 +107,3 @@ fn main() {
   Console.print("{divisor.number} {votes.counts[2]}")
 }
 END
-release_and_run
-echo "6 9" | diff - printed

@@ -2,7 +2,12 @@
 # A program can prove what its tables give, for its own types and rules, even if those may panic.
 . test/helpers/project.sh
 
-new_project rules <<'END'
+answers="\
+[8 at [0], 15 at [1]] [2 at [0], 1 at [1]]
+[6 at [0]] [3 at [0]]
+12"
+
+expect_program rules "$answers" <<'END'
 import acme/levels { Axis, Builder, SparseArray, Value }
 
 const day = Axis { name: "day", size: 7 }
@@ -97,5 +102,3 @@ fn main() {
   Console.print("{weekly(topped_up(readings, readings), weeks).total().counts[2]}")
 }
 END
-release_and_run
-printf '[8 at [0], 15 at [1]] [2 at [0], 1 at [1]]\n[6 at [0]] [3 at [0]]\n12\n' | diff - printed

@@ -1,7 +1,7 @@
 # A program that makes every call, with each kind of value and of closure, and what it should print.
+# Two scripts share it, since one that released it with its claim and without would take too long.
 
-# Prints the program. It takes a claim for the function that makes the calls.
-program() {
+every_call_program() {
   cat <<END
 import acme/levels { Axis, Builder, LevelType, SparseArray, Value }
 
@@ -38,7 +38,7 @@ fn note_call(edit calls: Int) {
 }
 
 fn make_every_call<T: Value>(value: T) -> SparseArray<T> {
-  $1
+  claim if succeeds { result.has_best_layout() }
 
   var builder = Builder<T>.new([Axis { name: "store", size: 3 }, Axis { name: "day", size: 7 }])
   for day in [2, 2, 5] { builder.add([1, day], value) }
@@ -95,9 +95,9 @@ fn main() {
 END
 }
 
-expect_answers() {
+answers=$(
   for doubled in "12 at [1, 2], 6 at [1, 5]" "10 at [1, 2], 5 at [1, 5]" "20, 10" "12, 6"; do
     echo "[2, 2, 2, 2, 2, 2, 2, 1, 1, 1, 2, 2, 1, 1, 1] 6 true"
     echo "[$doubled]"
-  done | diff - printed
-}
+  done
+)

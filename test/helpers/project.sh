@@ -43,6 +43,37 @@ release_and_run() {
   out/main >printed
 }
 
+# Checks that `printed` has just these lines.
+expect_printed() {
+  printf '%s\n' "$1" | diff - printed
+}
+
+# Proves, releases and runs the program on standard input. It takes a name for the project, and what
+# the program should print.
+expect_program() {
+  new_project "$1"
+  release_and_run
+  expect_printed "$2"
+}
+
+# The same, with the program's claims left out, which have to be one line each. It mustn't then be
+# asked to prove any of the package's.
+expect_without_claims() {
+  expect_program "$1_without_claims" "$2" <<END
+$(sed '/^ *claim /d')
+END
+  if grep "^deps/" proved >&2; then
+    echo "the program had to prove those claims of the package's" >&2
+    exit 1
+  fi
+}
+
+expect_with_and_without_claims() {
+  program=$(cat)
+  printf '%s\n' "$program" | expect_without_claims "$1" "$2"
+  printf '%s\n' "$program" | expect_program "$1_with_claims" "$2"
+}
+
 # Prints one of the README's code blocks. It takes a language, and which of those, counting from 1.
 readme_block() {
   awk -v start="\`\`\`$1" -v wanted="$2" '

@@ -19,11 +19,8 @@ END
 }
 
 # Each caller tries both calls with a size of 3, and then with -1.
-expect_answers() {
-  diff - printed <<'END'
+answers="\
 0
 0
 the axis day has a negative size
-the axis day has a negative size
-END
-}
+the axis day has a negative size"
