@@ -214,5 +214,5 @@ The tests compare each operation with a plain Map, in all 48 layouts of three ax
 - When `decide`, a rule or a merge function is called, and that its failure is passed on.
 - That a slice of the outermost level isn't slowed by the unused indexes outside it. test/slice_work.sh counts the work for each choice of level types, and test/slice_time.stet times a million slices.
 - That nothing is expanded, which is tried on axes of 2^62 indexes or more.
-- That a program that imports the package can be proved and released. test/outside.sh does that for the first two examples above, the demo and a few others, each in a fresh project with an empty cache. test/program_every_call.sh does it for a program that makes every call with four types of value, and test/program_every_call_claimed.sh for the same with a claim of its own. test/program_sum_claims.sh does it for programs that claim what their sums come to, and test/program_table_claims.sh for one that claims what its tables give. test/program_lengthening.sh does it for one that appends a day's sales, with claims about that and without. test/program_revenue.sh does it for the revenue report on a million sales, and checks its figures against a plain loop.
+- That a program that imports the package can be proved and released. test/program_examples.sh does that for the first two examples above and the demo, each in a fresh project with an empty cache. test/program_every_call.sh does it for a program that makes every call with four types of value, and test/program_every_call_claimed.sh for the same with a claim of its own. test/program_sum_claims.sh does it for programs that claim what their sums come to, and test/program_table_claims.sh for one that claims what its tables give. test/program_lengthening.sh does it for one that appends a day's sales, with claims about that and without. test/program_revenue.sh does it for the revenue report on a million sales, and checks its figures against a plain loop.
 - That a library can be released for other languages. test/library_every_type.sh does that for one that uses each public type, in all five. test/library_from_python.sh and the four like it call a smaller one, though JavaScript's caller is a Stet test that's built as JavaScript.
