@@ -2,6 +2,7 @@
 # Small programs that add or combine arrays are proved and released. Each has a project of its own,
 # since it mustn't depend on what another one uses.
 . test/helpers/project.sh
+. test/helpers/value_types.sh
 
 # Like `expect_program`, but it supplies the imports and `array_of`.
 expect_main() {
@@ -25,14 +26,8 @@ fn main() {
 }
 END
 
-expect_main own_type "[([1, 2], 10)]" <<'END'
-type Count { number: Int }
-
-Count is Value {
-  stored_bytes = 8
-  zero = Count { number: 0 }
-  fn plus(self, other: Count) -> Count? { Count { number: @number + other.number } }
-}
+expect_main own_type "[([1, 2], 10)]" <<END
+$count_type
 
 fn main() {
   counts = array_of([(1, 2, Count { number: 5 })])

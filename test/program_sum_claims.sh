@@ -1,6 +1,7 @@
 #!/bin/sh
 # A program can prove claims of its own from the package's, even if its way of adding may panic.
 . test/helpers/project.sh
+. test/helpers/value_types.sh
 
 answers="\
 [5 at [1]] [3 at [1]]
@@ -38,16 +39,10 @@ fn main() {
 }
 END
 
-expect_program own_type "[([1], 5)]" <<'END'
+expect_program own_type "[([1], 5)]" <<END
 import acme/levels { Axis, Builder, SparseArray, Value }
 
-type Count { number: Int }
-
-Count is Value {
-  stored_bytes = 8
-  zero = Count { number: 0 }
-  fn plus(self, other: Count) -> Count? { Count { number: @number + other.number } }
-}
+$count_type
 
 fn totals(builder: Builder<Count>) -> SparseArray<Count> {
   claim if succeeds and builder.added_at([1]) == [Count { number: 2 }, Count { number: 3 }] {

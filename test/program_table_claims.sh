@@ -1,30 +1,20 @@
 #!/bin/sh
 # A program can prove what its tables give, for its own types and rules, even if those may panic.
 . test/helpers/project.sh
+. test/helpers/value_types.sh
 
 answers="\
 [8 at [0], 15 at [1]] [2 at [0], 1 at [1]]
 [6 at [0]] [3 at [0]]
 12"
 
-expect_program rules "$answers" <<'END'
+expect_program rules "$answers" <<END
 import acme/levels { Axis, Builder, SparseArray, Value }
 
 const day = Axis { name: "day", size: 7 }
 const week = Axis { name: "week", size: 1 }
 
-// This has parts of many kinds, and its sum has a loop that may overflow.
-type Reading { counts: [Int; 3], level: F64, first: Int? }
-
-Reading is Value {
-  stored_bytes = 48
-  zero = Reading { counts: [0; 3], level: 0.0, first: none }
-  fn plus(self, other: Reading) -> Reading? {
-    var counts = @counts
-    for i in 0..3 { counts[i] += other.counts[i] }
-    Reading { counts, level: other.level, first: @first else other.first }
-  }
-}
+$reading_type
 
 fn on_days<T: Value>(values: [T]) -> SparseArray<T> {
   var builder = Builder<T>.new([day])
@@ -95,8 +85,7 @@ fn main() {
   counts = on_days([2, 3])
   prices = on_days([4, 5])
   weeks = on_days([0, 0])
-  reading = Reading { counts: [1, 2, 3], level: 0.5, first: none }
-  readings = on_days([reading, reading])
+  readings = on_days([sample_reading, sample_reading])
   Console.print("{revenue(counts, prices).entries()} {divisors(counts, prices).entries()}")
   Console.print("{products(counts, weeks).entries()} {peaks(counts, weeks).entries()}")
   Console.print("{weekly(topped_up(readings, readings), weeks).total().counts[2]}")

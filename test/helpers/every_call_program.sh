@@ -1,32 +1,14 @@
 # A program that makes every call, with each kind of value and of closure, and what it should print.
 # Two scripts share it, since one that released it with its claim and without would take too long.
+. test/helpers/value_types.sh
 
 every_call_program() {
   cat <<END
 import acme/levels { Axis, Builder, LevelType, SparseArray, Value }
 
-// This type's sum may panic.
-type Count { number: Int }
+$count_type
 
-Count is Value {
-  stored_bytes = 8
-  zero = Count { number: 0 }
-  fn plus(self, other: Count) -> Count? { Count { number: @number + other.number } }
-}
-
-// This has parts of many kinds, and its sum has a loop.
-type Reading { sums: [F64; 3], quality: Quality, first: Int? }
-type Quality = good | doubtful(u8)
-
-Reading is Value {
-  stored_bytes = 48
-  zero = Reading { sums: [0.0; 3], quality: :good, first: none }
-  fn plus(self, other: Reading) -> Reading? {
-    var sums = @sums
-    for i in 0..3 { sums[i] += other.sums[i] }
-    Reading { sums, quality: other.quality, first: @first else other.first }
-  }
-}
+$reading_type
 
 data TooManyCalls {}
 
@@ -86,11 +68,10 @@ fn make_every_call<T: Value>(value: T) -> SparseArray<T> {
 }
 
 fn main() {
-  reading = Reading { sums: [1.0, 2.0, 3.0], quality: :doubtful(1), first: 4 }
   Console.print("{make_every_call(3).entries()}")
   Console.print("{make_every_call(2.5).entries()}")
   Console.print("{make_every_call(Count { number: 5 }).entries().map(entry => entry.value.number)}")
-  Console.print("{make_every_call(reading).entries().map(entry => entry.value.sums[2])}")
+  Console.print("{make_every_call(sample_reading).entries().map(entry => entry.value.sums[2])}")
 }
 END
 }
