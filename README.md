@@ -1,7 +1,10 @@
 # levels
-Sparse arrays of any dimension, for tables such as counts by customer, product, store and day, where few cells are in use. An array is stored one axis at a time. Each level is *dense*, with a slot for every index, or *compressed*, with a list of those in use. The package picks the axis order and the level types from your data, and can tell you why.
+This package stores sparse arrays of any dimension. It's for tables such as counts by customer, product, store and day, where few of the cells are in use. You supply coordinates and values, and can then read, slice, combine and sum them without ever building the full table.
 
-Add it to a program with `stet add DIR acme/levels`, where DIR is this folder.
+An array is stored one axis at a time, in nested *levels*. A *dense* level has a slot for every index, and a *compressed* one has a list of those in use. The order of the levels and their types make up the array's *layout*. The package picks a small layout from your data, and can tell you why. The layout changes an array's size and speed, and never what it holds.
+
+## Getting started
+Add the package to a program with `stet add DIR acme/levels`, where DIR is this folder. Then name your axes, add values to a `Builder`, and build an array from it. This program counts readings by hour and sensor. It then adds up each sensor's morning hours, and doubles those sums:
 
 ```stet
 import acme/levels { Axis, Builder }
@@ -25,7 +28,7 @@ fn main() {
   Console.print(counts.explain())
 }
 ```
-The last line prints this:
+It prints 5 and 20, and then explains the layout:
 ```text
 The pick takes 632 bytes. No other level types are smaller in its order:
 axis     size  prefixes in use  type        bytes with the other type
@@ -40,10 +43,59 @@ place  bytes  levels
     1    632  compressed sensor, dense hour
     2  1,368  dense hour, compressed sensor
 ```
-demo/main.stet does more, with a year of sales in four dimensions.
+A *prefix* there is a combination of indexes on one level's axis and those above it. demo/main.stet does more, with a year of sales in four dimensions.
+
+## Working with an array
+A *coordinate* has an index in `0..size` for each axis, in the order that you declared the axes, whatever the layout is. An *entry* is a cell that has a value, even if that value is zero. Values can be Int or F64, or a type of yours that `is Value`, as Visits does in tests/building.tests.
+
+An array never changes, and each operation returns a new one. A refused call fails with a `Problem`, such as `:out_of_range("hour", 24)` or `:overflow`. Axes, layouts, entries, candidates and problems can all be interpolated in a string.
+
+| Call | What it does |
+|-|-|
+| `Builder<T>.new(axes)`, `builder.add(at, value)` | These start a builder, and add a value at a coordinate. Values may come in any order. |
+| `builder.build()` | It makes an array, and adds up duplicates in the order that they came. |
+| `builder.build_by(merge)` | It does the same with your own rule for duplicates, such as `(_, later) => later`. |
+| `get(at)` | It returns the value, or none if there's no entry. |
+| `entries()`, `entry_count()`, `axes` | These give the entries in order of their coordinates, their number, and the axes. |
+| `slice(axis, from, to)` | It takes a *slice*, which keeps the indexes `from..to` of an axis and renumbers them from 0. |
+| `slice_at(axis, index)` | It keeps one index, and drops the axis. |
+| `sum_over(axes)`, `total()` | These sum over some axes, or over everything. Values are added in order of their coordinates, so even floats come out the same in every layout. |
+| `plus(other)` | It adds two arrays that have the same axes, matched by name. |
+| `combine(other, decide)` | It calls `decide` with two optional values wherever either array has an entry, and stores its answer unless that's none. For example, `(a, b) => some((try a) * (try b))` multiplies. |
+| `apply(table, rule)`, `group(axis, table, into)`, `group_by(…, merge)` | These use a smaller array as a [lookup table](#lookup-tables), such as a price list or the month of each day. |
+| `lengthen(axis, size)` | It [adds empty indexes](#lengthening-an-axis) at the end of an axis. |
+
+## Layouts
+Building picks a layout, and so does each slice, sum, combination and use of a table, from the entries of its own result. With up to six axes, every order is compared. With more, three are: the declared order, and the axes sorted by how many indexes they use, both ways. The best of those can be several times the size of an order that you choose yourself.
+
+| Call | What it does |
+|-|-|
+| `layout()`, `bytes()` | These give the levels, outermost first, and their size. |
+| `candidates()`, `explain()` | These give the layouts that were compared, smallest first, as data or as text. |
+| `reorder(axes)` | It stores the array in your axis order, with the best level types for it. |
+| `convert(layout, max_bytes)` | It stores the array just as you say, as in `[:dense("hour"), :compressed("sensor")]`, or is refused if that's over the optional `max_bytes`. |
+| `bytes_in(layout)` | It says what a layout would take, without building it. |
+
+Dense levels can make a small array enormous, and running out of memory stops your program. So give `convert` a `max_bytes` if the layout might not fit. The default is 2^48 bytes, which won't protect you.
+
+### The size model
+Every size is counted in the same way. The root has one slot, and each level turns the slots above it into its own.
+
+| Part | Slots | Bytes |
+|-|-|-|
+| A dense level | The slots above it, times the axis's size (or times 1, if that's 0) | None |
+| A compressed level | One for each prefix in use | 8 × (slots above + 1) for offsets, and 8 × its slots for indexes |
+| The values | Those of the last level | A value for each slot (8 bytes for Int or F64), and a bit that says whether it's filled, rounded up to 8-byte words |
+
+The model leaves out the axes' names, and the lists' headers and spare capacity.
+
+### Time and memory
+No operation visits a cell that has no slot. For four axes, bench/main.stet built an array of a million entries in 0.4 s, and one of ten million in 7 s. Working memory is several times the array's size: its whole run on ten million peaked at 2.9 GB. Applying a table to a million entries, or grouping them, takes about as long as building them, and lengthening an axis about half as long.
+
+A slice of the outermost level takes time for what it covers, however many unused indexes lie before or after it. Slices of inner levels take longer, since they look under every slot of the level above. On a million entries, that can be milliseconds against microseconds. So the axis that you slice most belongs outermost. The package picks its order for size alone, so use `reorder` to put it there.
 
 ## Lookup tables
-A *table* is an ordinary array whose axes are among another's, matched by name, in any order. It may have all of them, or none. Each entry *looks up* the table's value at its own indexes on those axes. This report uses three tables to get revenue by category and month:
+A *table* is an ordinary array whose axes are among another's, matched by name, in any order. It may have all of them, or none. Each entry *looks up* the table's value at its own indexes on those axes, so the table is never repeated along the axes that it lacks. This report uses three tables to get revenue by category and month:
 
 ```stet
 import acme/levels { Axis, Builder, SparseArray }
@@ -115,35 +167,8 @@ The size may be anything from the present one, which gives the same array back, 
 
 The result keeps the array's axis order. It keeps the level types too, except that a dense level grows with its axis:
 - Types that the package chose are kept unless others in that order have become smaller, so a tie changes nothing. If they change, it's to those that `reorder` would choose.
-- Types that you set with `convert` are kept just while they take no more than the `max_bytes` that you gave it, through any number of lengthenings, even if they were once the smallest too. Past that, they count as the package's from then on, even if it keeps them. That's never refused, even if its choice is over your limit too.
+- Types that you set with `convert` are kept just while they take no more than the `max_bytes` that you gave it, through any number of lengthenings, even if they were once the smallest too. Past that, the package chooses the types as above, and they stay its own even if it keeps yours. That's never refused, even if its choice is over your limit too.
 - Converting again replaces the limit. With none, or one over 2^48 bytes, it's 2^48. `reorder`, a slice, a sum and every other call that picks a layout drop the limit. Running out of memory stops your program, so set `max_bytes` if a dense level might outgrow it.
-
-## How long a slice takes
-A slice of the outermost level takes time for what it covers, however many unused indexes lie before or after it. Slices of inner levels take longer, since they look under every slot of the level above. On a million entries, that can be milliseconds against microseconds. So the axis that you slice most belongs outermost. The package picks its order for size alone, so use `reorder` to put it there.
-
-## Calls
-A coordinate has an index in `0..size` for each axis, in the order that you declared the axes, whatever the layout is. An array never changes, and each operation returns a new one. A refused call fails with a `Problem`, such as `:out_of_range("hour", 24)` or `:overflow`.
-
-| Call | What it does |
-|-|-|
-| `builder.build()` | Makes an array, adding up duplicates in the order that they came. |
-| `builder.build_by(merge)` | The same, with your own rule, such as `(_, later) => later`. |
-| `get(at)` | Returns the value, or none if there's no entry. A stored zero is an entry. |
-| `entries()`, `entry_count()`, `axes` | The entries in order of their coordinates, their number, and the axes. |
-| `lengthen(axis, size)` | [Adds empty indexes](#lengthening-an-axis) at the end of an axis. |
-| `slice(axis, from, to)` | Keeps the indexes `from..to` of an axis, renumbered from 0. |
-| `slice_at(axis, index)` | Keeps one index, and drops the axis. |
-| `sum_over(axes)`, `total()` | Sums over some axes, or everything. Values are added in order of their coordinates, so even floats come out the same in every layout. |
-| `plus(other)` | Adds two arrays that have the same axes, matched by name. |
-| `combine(other, decide)` | Calls `decide` with two optional values wherever either array has an entry, and stores its answer unless that's none. `(a, b) => some((try a) * (try b))` multiplies. |
-| `apply(table, rule)`, `group(axis, table, into)`, `group_by(…, merge)` | Use a [lookup table](#lookup-tables), which is never repeated along the axes that it lacks. |
-| `layout()`, `bytes()` | The levels, outermost first, and their size. |
-| `candidates()`, `explain()` | The layouts that were compared, smallest first, as data or as text. |
-| `reorder(axes)` | Stores the array in your axis order, with the best level types for it. |
-| `convert(layout, max_bytes)` | Stores it just as you say, as in `[:dense("hour"), :compressed("sensor")]`. Set the optional `max_bytes` if the layout might not fit in memory, since running out stops your program. `lengthen` goes by that limit too. |
-| `bytes_in(layout)` | Says what a layout would take, without building it. |
-
-Slices, sums, combinations and the results of using a table get a layout picked from their own entries. Values can be Int or F64, or a type of yours that `is Value`, as Visits does in tests/building.tests. Axes, layouts, entries, candidates and problems can all be interpolated in a string.
 
 ## Releasing your program
 `stet prove` and `stet release` need no extra step, whichever calls, value types and closures you use. If your program has no claims, it proves none of the package's. The package isn't proved never to panic, so code under `must not panic` can't build or read an array.
@@ -169,19 +194,6 @@ export fn Sales.new(axes: [Axis], entries: [Entry<Int>]) -> Sales fails Problem 
 export fn Sales.total(self) -> Int fails Problem { @counts.total() }
 ```
 
-## The size model
-The root has one slot, and each level turns the slots above it into its own.
-
-| Part | Slots | Bytes |
-|-|-|-|
-| A dense level | The slots above it, times the axis's size (or times 1, if that's 0) | None |
-| A compressed level | One for each *prefix* in use, which is a combination of indexes on its axis and those above it | 8 × (slots above + 1) for offsets, and 8 × its slots for indexes |
-| The values | Those of the last level | A value for each slot (8 bytes for Int or F64), and a bit that says whether it's filled, rounded up to 8-byte words |
-
-The model leaves out the axes' names, and the lists' headers and spare capacity. With up to six axes, every order is compared. With more, three are: the declared order, and the axes sorted by how many indexes they use, both ways. The best of those can be several times the size of an order that you choose with `reorder`.
-
-No operation visits a cell that has no slot. For four axes, bench/main.stet built an array of a million entries in 0.4 s, and one of ten million in 7 s. Working memory is several times the array's size: its whole run on ten million peaked at 2.9 GB. Applying a table to a million entries, or grouping them, takes about as long as building them, and lengthening an axis about half as long.
-
 ## What's proved
 The proofs say what a call does if it returns or is refused, and not that it never panics or runs out of memory. They're for values of Int, F64 and three small types in proofs/samples.stet, and not for a type of yours.
 
@@ -206,13 +218,14 @@ Where a call takes a function of yours, they're for a few sample functions. In t
 Before entries are merged or stored, the code checks that they're sorted, that their indexes fit their levels, and that no two go in one slot. It panics if not, and the proofs rely on those checks.
 
 ### Only tested
-The tests compare each operation with a plain Map, in all 48 layouts of three axes, and test/large.stet does so for 200,000 entries. These have no proof:
-- That good input doesn't panic, and which `Problem` a refusal gives, apart from `group`'s two about an entry.
-- `entry_count()`, the text of `explain()` and the sizes in it, how ties between layouts are broken, and that the first candidate is the very layout that building gives.
-- Which three orders are compared for more than six axes.
-- That an Int or an F64 is priced at 8 bytes.
-- When `decide`, a rule or a merge function is called, and that its failure is passed on.
-- That a slice of the outermost level isn't slowed by the unused indexes outside it. test/slice_work.sh counts the work for each choice of level types, and test/slice_time.stet times a million slices.
-- That nothing is expanded, which is tried on axes of 2^62 indexes or more.
-- That a program that imports the package can be proved and released. test/program_examples.sh does that for the first two examples above and the demo, each in a fresh project with an empty cache. test/program_every_call.sh does it for a program that makes every call with four types of value, and test/program_every_call_claimed.sh for the same with a claim of its own. test/program_sum_claims.sh does it for programs that claim what their sums come to, and test/program_table_claims.sh for one that claims what its tables give. test/program_lengthening.sh does it for one that appends a day's sales, with claims about that and without. test/program_revenue.sh does it for the revenue report on a million sales, and checks its figures against a plain loop.
-- That a library can be released for other languages. test/library_every_type.sh does that for one that uses each public type, in all five. test/library_from_python.sh and the four like it call a smaller one, though JavaScript's caller is a Stet test that's built as JavaScript.
+The tests compare each operation with a plain Map, in all 48 layouts of three axes, and again on 200,000 entries. These things are tested, and have no proof:
+- Good input doesn't cause a panic, and a refusal gives the right `Problem`. Only `group`'s two problems about an entry are proved.
+- `entry_count()` is right, and so are the text of `explain()` and the sizes in it.
+- Ties between layouts are broken as NOTES.md says, and the first candidate is the very layout that building gives.
+- With more than six axes, the three orders that are compared are the ones named above.
+- An Int or an F64 is priced at 8 bytes.
+- `decide`, a rule or a merge function is called just when it should be, and its failure is passed on.
+- Nothing is expanded. That's tried on axes of 2^62 indexes or more.
+- A slice of the outermost level isn't slowed by the unused indexes outside it. The work is counted for each choice of level types, and a million slices are timed.
+- A program that imports the package can be proved and released. That's tried in fresh projects with empty caches, on the two programs above, the demo, and others with claims and without. One of them makes every call with four types of value, and another checks the revenue report on a million sales against a plain loop.
+- A library that uses each public type can be released for all five languages. A smaller one is also called from each of them, though JavaScript's caller is a Stet test that's built as JavaScript.
